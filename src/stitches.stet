@@ -1,0 +1,74 @@
+// What a knitter does with the needles, and the stitches that a legend needn't explain.
+
+// One thing to do. It takes `uses` stitches off the left needle, and puts `makes` on the right one.
+pub data Stitch { name: Text, uses: u16, makes: u16 }
+
+// `reverse` is what to work on the wrong side, so that the front shows this stitch.
+// A run of a stitch that `is_counted` is written with a number in its name, as in "k3 tbl".
+pub table Standard | written: Str | uses: u16 | makes: u16 | reverse: Standard?
+    | is_counted: Bool = false {
+  k         | "k"         | 1 | 1 | :p        | true
+  p         | "p"         | 1 | 1 | :k        | true
+  k_tbl     | "k tbl"     | 1 | 1 | :p_tbl    | true
+  p_tbl     | "p tbl"     | 1 | 1 | :k_tbl    | true
+  sl_wyib   | "sl wyib"   | 1 | 1 | :sl_wyif  | true
+  sl_wyif   | "sl wyif"   | 1 | 1 | :sl_wyib  | true
+  bind_off  | "BO"        | 1 | 0 | :bind_off | true
+  cast_on   | "CO"        | 0 | 1 | :cast_on  | true
+  yo        | "yo"        | 0 | 1 | :yo
+  m1        | "M1"        | 0 | 1 | :m1p
+  m1p       | "M1P"       | 0 | 1 | :m1
+  m1l       | "M1L"       | 0 | 1 | :m1lp
+  m1lp      | "M1LP"      | 0 | 1 | :m1l
+  m1r       | "M1R"       | 0 | 1 | :m1rp
+  m1rp      | "M1RP"      | 0 | 1 | :m1r
+  kfb       | "kfb"       | 1 | 2 | :pfb
+  pfb       | "pfb"       | 1 | 2 | :kfb
+  k2tog     | "k2tog"     | 2 | 1 | :p2tog
+  p2tog     | "p2tog"     | 2 | 1 | :k2tog
+  k2tog_tbl | "k2tog tbl" | 2 | 1 | :p2tog_tbl
+  p2tog_tbl | "p2tog tbl" | 2 | 1 | :k2tog_tbl
+  ssk       | "ssk"       | 2 | 1 | :ssp
+  ssp       | "ssp"       | 2 | 1 | :ssk
+  k3tog     | "k3tog"     | 3 | 1 | :p3tog
+  p3tog     | "p3tog"     | 3 | 1 | :k3tog
+  sssk      | "sssk"      | 3 | 1 | :sssp
+  sssp      | "sssp"      | 3 | 1 | :sssk
+  s2kp      | "s2kp"      | 3 | 1 | :s2pp
+  s2pp      | "s2pp"      | 3 | 1 | :s2kp
+  sk2p      | "sk2p"      | 3 | 1 | none
+}
+
+// Turning the work over twice changes nothing, and turning it once doesn't change the counts.
+claim every front: Standard {
+  if front.reverse is some(back) {
+    back.reverse == front and back.uses == front.uses and back.makes == front.makes
+  }
+}
+
+pub fn Standard.stitch(self) -> Stitch { Stitch { name: @written, uses: @uses, makes: @makes } }
+
+pub fn find_standard(name: Str) -> Standard? {
+  Standard.all.first_where(standard => standard.written.equals_no_case_ascii(name))
+}
+
+// Finds a standard stitch or a cable, whatever the case of the name's letters.
+pub fn find_known(name: Str) -> Stitch? {
+  if find_standard(name) is some(standard) { standard.stitch() } else { find_cable(name) }
+}
+
+// Reads a name such as "2/2 RC" or "2/1/2 LPC", whose numbers are the stitches in each strand.
+fn find_cable(name: Str) -> Stitch? {
+  (strands, some(cross)) = name.cut(' ') else return none
+  kind = cross.upper_ascii()
+  if kind is not "RC" | "LC" | "RPC" | "LPC" or not 1 <= strands.count("/") <= 2 { return none }
+
+  var width: u16 = 0
+  for strand in strands.split('/') {
+    stitches = try u16.of(try strand.parse_digits(10))
+    if stitches == 0 { return none }
+    width = try width.checked_add(stitches)
+  }
+
+  Stitch { name: "{strands} {kind}", uses: width, makes: width }
+}
