@@ -1,0 +1,54 @@
+fn legend_of(entries: [Str]) -> Legend {
+  var legend = Legend {}
+  for entry in entries { legend.add(entry) }
+  legend
+}
+
+fn meaning_of(entry: Str) -> Meaning { legend_of([entry]).symbols[0].meaning }
+
+const bobble = Stitch { name: "MB", uses: 1, makes: 1 }
+const k2tog = Stitch { name: "k2tog", uses: 2, makes: 1 }
+const cable = Stitch { name: "2/2 RC", uses: 4, makes: 4 }
+
+test meaning_of {
+  "x = no stitch"                           => :placeholder
+  "  ▒\t=  No  Stitch "                     => :placeholder
+  "/ = K2tog"                               => :stitch(k2tog, "p2tog")
+  "= = k2tog, uses 2"                       => :stitch(k2tog, "p2tog")
+  "/ = k2tog, wrong side SSP"               => :stitch(k2tog, "ssp")
+  ">>>> = 2/2 RC"                           => :stitch(cable, none)
+  ">>>> = 2/2 RC, wrong side 2/2 RC purled" => :stitch(cable, "2/2 RC purled")
+  "B = MB, uses 1, makes 1"                 => :stitch(bobble, none)
+  "B = MB, wrong side MBP, makes 1, uses 1" => :stitch(bobble, "MBP")
+}
+
+test "a malformed entry is refused" {
+  expect meaning_of(each("", "O", "O =", "O yo", "O=yo", "O = , uses 1")) fails :bad_entry
+  expect meaning_of(each("| = k", "<2> = k")) fails :reserved_character
+  expect meaning_of("O = yo, twice") fails :bad_detail("twice")
+  expect meaning_of("B = MB, uses 1, uses 2") fails :bad_detail("uses 2")
+  expect meaning_of("B = MB, uses -1, makes 1") fails :bad_count("uses -1")
+  expect meaning_of("B = MB, uses 1, makes 65536") fails :bad_count("makes 65536")
+  expect meaning_of(each("B = MB", "B = MB, uses 1")) fails :unknown_stitch("MB")
+}
+
+test "a name that instructions would garble is refused" {
+  expect meaning_of("B = MB; k, uses 1, makes 1") fails :bad_name("MB; k")
+  expect meaning_of("B = k2, uses 1, makes 1") fails :named_like_a_run("k2")
+  expect meaning_of("B = k, wrong side P1 tbl") fails :named_like_a_run("P1 tbl")
+}
+
+test "one name can't have two counts" {
+  expect meaning_of("/ = k2tog, uses 1") fails :two_counts(k2tog)
+  expect meaning_of("/ = k, wrong side k2tog") fails :two_counts(k2tog)
+  expect legend_of(["B = MB, uses 1, makes 1", "b = MB, uses 1, makes 5"]) fails :two_counts(bobble)
+  expect legend_of(["B = k, wrong side MB", "b = yo, wrong side MB"]) fails :two_counts(bobble)
+  expect legend_of(["B = MB, uses 1, makes 1", "b = MB, uses 1, makes 1"]) succeeds
+}
+
+test "no symbol may be the start of another" {
+  expect legend_of(["/ = k2tog", "/ = k"]) fails :defined_twice("/")
+  expect legend_of(["/ = k2tog", "/==/ = 2/2 RC"]) fails :ambiguous("/==/", "/")
+  expect legend_of(["/==/ = 2/2 RC", "/ = k2tog"]) fails :ambiguous("/", "/==/")
+  expect legend_of(["/ = k2tog", "[//] = 2/2 RC"]) succeeds
+}
