@@ -47,6 +47,8 @@ pub fn LegendError.message(self) -> Text {
   }
 }
 
+pub fn Legend.new() -> Legend { Legend {} }
+
 // Adds a line such as `O = yo`, `x = no stitch` or `B = MB, uses 1, makes 1, wrong side MBP`.
 pub fn Legend.add(edit self, entry: Str) {
   symbol = parse_symbol(entry)
@@ -61,6 +63,10 @@ pub fn Legend.add(edit self, entry: Str) {
   }
 
   @symbols.push(symbol)
+}
+
+pub fn Legend.symbol_at_start(self, squares: Str) -> read Symbol? {
+  @symbols.first_where(symbol => squares.starts_with(symbol.drawing))
 }
 
 // The knitter sees only names, so one name mustn't stand for two different counts.

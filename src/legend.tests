@@ -1,5 +1,5 @@
 fn legend_of(entries: [Str]) -> Legend {
-  var legend = Legend {}
+  var legend = Legend()
   for entry in entries { legend.add(entry) }
   legend
 }

@@ -1,0 +1,116 @@
+// One row of a chart, as it's drawn: its squares, divided into symbols, and its part of the frame.
+import unicode
+import ./legend { Legend, Symbol }
+
+// Each part runs from left to right. A row that has no frame is all in `left`.
+pub data DrawnRow { left: List<Symbol>, frame: List<Symbol> = [], right: List<Symbol> = [] }
+
+pub type RowError =
+  | unknown_symbol(square: Text)
+  | unfinished_symbol(drawing: Text)
+  | frame_cuts(drawing: Text)
+  | bad_frame
+  | no_stitches
+  | misnumbered(written: Text, expected: Int)
+
+pub fn RowError.message(self) -> Text {
+  match self {
+    :unknown_symbol(square) => "`{square}` isn't in the legend"
+    :unfinished_symbol(drawing) => "this row has the start of `{drawing}`, but not the rest"
+    :frame_cuts(drawing) => "the frame cuts through `{drawing}`: move this row's `|` beside it"
+    :bad_frame => "a frame needs one `|` on each side, with at least one square between them"
+    :no_stitches => "this row has no stitches"
+    :misnumbered(written, expected) => "this is row {expected}, but it's numbered {written}: draw every row, with row 1 at the bottom"
+  }
+}
+
+pub spec fn drawing_of(symbols: [Symbol]) -> [u8] {
+  symbols.flat_map(symbol => symbol.drawing.bytes)
+}
+
+// Reads a line such as `. | O / . | .  3`, where the number may be in either margin, or left out.
+pub fn parse(line: Str, number: Int, legend: Legend) -> DrawnRow {
+  (left_margin, rest) = unicode.split_prefix_where(unicode.trim(line), c => c.is_digit())
+  (squares, right_margin) = unicode.split_suffix_where(rest, c => c.is_digit())
+  for margin in [left_margin, right_margin] {
+    if not margin.is_empty() and margin.parse_digits(10) != number {
+      fail RowError.misnumbered(margin, number)
+    }
+  }
+
+  row = divide(unicode.words(squares).join(""), legend)
+  if (row.left + row.frame + row.right).all(symbol => symbol.meaning is :placeholder) {
+    fail RowError.no_stitches
+  }
+
+  row
+}
+
+fn divide(squares: Str, legend: Legend) -> DrawnRow {
+  // Every square is in one of the legend's symbols, and each bar stands between two whole ones.
+  claim if succeeds {
+    if result.frame.is_empty() {
+      squares == drawing_of(result.left) and result.right.is_empty()
+    } else {
+      squares
+        == drawing_of(result.left) + "|" + drawing_of(result.frame) + "|" + drawing_of(result.right)
+    }
+  }
+
+  claim if succeeds {
+    every symbol in result.left + result.frame + result.right { legend.symbols.has(symbol) }
+  }
+
+  (left, some(rest)) = squares.cut('|') else return DrawnRow { left: symbols_in(squares, legend) }
+  (frame, some(right)) = rest.cut('|') else fail RowError.bad_frame
+  if frame.is_empty() or right.has('|') { fail RowError.bad_frame }
+
+  DrawnRow {
+    left: symbols_before_bar(left, frame + right, legend),
+    frame: symbols_before_bar(frame, right, legend),
+    right: symbols_in(right, legend),
+  }
+}
+
+// `beyond` is the rest of the row, which shows whether a symbol goes on past the bar.
+fn symbols_before_bar(squares: Str, beyond: Str, legend: Legend) -> List<Symbol> {
+  (symbols, rest) = leading_symbols(squares, legend)
+  if rest.is_empty() { return symbols }
+  if legend.symbol_at_start(rest + beyond) is some(symbol) {
+    fail RowError.frame_cuts(symbol.drawing)
+  }
+
+  fail unreadable(rest, legend)
+}
+
+fn symbols_in(squares: Str, legend: Legend) -> List<Symbol> {
+  (symbols, rest) = leading_symbols(squares, legend)
+  if not rest.is_empty() { fail unreadable(rest, legend) }
+  symbols
+}
+
+// Reads symbols for as long as it can, and also returns the squares that are left.
+fn leading_symbols(squares: Str, legend: Legend) -> (List<Symbol>, Str) {
+  claim drawing_of(result.0) + result.1 == squares
+  claim every symbol in result.0 { legend.symbols.has(symbol) }
+
+  var symbols = List<Symbol>(), rest = squares
+  while legend.symbol_at_start(rest) is some(symbol) {
+    invariant drawing_of(symbols) + rest == squares
+
+    symbols.push(symbol)
+    rest = rest[symbol.drawing.size..]
+  }
+
+  (symbols, rest)
+}
+
+// Says why these squares don't start with a symbol.
+fn unreadable(squares: Str, legend: Legend) -> RowError {
+  square = unicode.first_graphemes(squares, 1)
+  candidates = legend.symbols.filter(symbol => symbol.drawing.starts_with(square))
+  match candidates.max_by(symbol => symbol.drawing.common_prefix(squares).size) {
+    some(closest) => :unfinished_symbol(closest.drawing)
+    none => :unknown_symbol(square)
+  }
+}
