@@ -1,0 +1,98 @@
+// A chart file: its settings, then its legend, then its rows as they're drawn.
+import unicode
+import ./legend { Legend, LegendError }
+import ./rows { DrawnRow, RowError }
+
+pub table Side | abbreviation: Str {
+  right        | "RS"
+  wrong        | "WS"
+}
+
+// A line of the file, which is kept so that a problem can be shown.
+pub data Line { number: Int, text: Text }
+pub data ChartRow { drawn: DrawnRow, source: Line }
+
+// `rows` starts with row 1, which is the last in the file.
+pub data Chart { title: Text?, first_side: Side, rows: List<ChartRow> }
+
+pub type ChartError = missing_heading(Text) | no_rows | in_line(Line, LineError)
+pub type LineError = control_character | bad_setting | in_legend(LegendError) | in_row(RowError)
+
+pub fn LineError.message(self) -> Text {
+  match self {
+    :control_character => "this line has a control character"
+    :bad_setting => "only comments, one `title: TEXT` and one `first row: right side` or "
+      + "`first row: wrong side` can come before `legend:`"
+    :in_legend(error) => error.message()
+    :in_row(error) => error.message()
+  }
+}
+
+pub fn parse(text: Str) -> Chart {
+  lines = filled_lines(text)
+  (setting_lines, rest) = split_at_heading(lines, "legend:")
+  (legend_lines, row_lines) = split_at_heading(rest, "chart:")
+  if row_lines.is_empty() { fail ChartError.no_rows }
+
+  var settings = Settings {}
+  for line in setting_lines {
+    if not settings.set(unicode.trim(line.text)) { fail ChartError.in_line(line, :bad_setting) }
+  }
+
+  var key = Legend()
+  for line in legend_lines {
+    key.add(line.text) catch e { fail ChartError.in_line(line, :in_legend(e)) }
+  }
+
+  var chart_rows = List<ChartRow>()
+  for line in reverse row_lines {
+    drawn = rows.parse(line.text, chart_rows.size + 1, key) catch e {
+      fail ChartError.in_line(line, :in_row(e))
+    }
+
+    chart_rows.push(ChartRow { drawn, source: line })
+  }
+
+  Chart { title: settings.title, first_side: settings.first_side else :right, rows: chart_rows }
+}
+
+// Returns the lines that aren't blank. Their text may be printed, so it has to be safe to print.
+fn filled_lines(text: Str) -> List<Line> {
+  var lines = List<Line>()
+  for index, content in text.lines() {
+    if unicode.trim(content).is_empty() { continue }
+    line = Line { number: index + 1, text: content }
+    if content.char_list().any(c => c != '\t' and c.is_unsafe_to_print()) {
+      fail ChartError.in_line(line, :control_character)
+    }
+
+    lines.push(line)
+  }
+
+  lines
+}
+
+fn split_at_heading(lines: [Line], heading: Str) -> ([Line], [Line]) {
+  at = lines.find_where(line => unicode.trim(line.text).equals_no_case_ascii(heading))
+    else fail ChartError.missing_heading(heading)
+  (lines[..at], lines[at + 1..])
+}
+
+data Settings { title: Text? = none, first_side: Side? = none }
+
+// Returns false if the line is neither a comment nor a new setting. Comments are only allowed here,
+// since further down `#` may be a symbol.
+fn Settings.set(edit self, line: Str) -> Bool {
+  if line.starts_with("#") { return true }
+
+  (name, some(rest)) = line.cut(':') else return false
+  value = unicode.trim(rest)
+  match (name.lower_ascii(), value.lower_ascii()) {
+    ("title", _) if @title is none and not value.is_empty() => @title = value
+    ("first row", "right side") if @first_side is none => @first_side = :right
+    ("first row", "wrong side") if @first_side is none => @first_side = :wrong
+    else => return false
+  }
+
+  true
+}

@@ -1,0 +1,56 @@
+const sample = """
+  # A comment.
+  Title: Dots: a sampler
+  first row: wrong side
+
+  legend:
+    . = k
+    # = p
+
+  chart:
+    # . .  2
+
+  1 . # #
+  """
+
+test "a chart's rows are read from the bottom up" {
+  chart = parse(each(sample, "\u{feff}" + sample.replace("\n", "\r\n")))
+  expect chart.title == "Dots: a sampler"
+  expect chart.first_side == :wrong
+  expect chart.rows.map(row => row.source.number) == [12, 10]
+  expect chart.rows.map(row => row.drawn.left[0].drawing) == [".", "#"]
+}
+
+test "the settings are optional" {
+  chart = parse("legend:\n. = k\nchart:\n.")
+  expect chart.title is none and chart.first_side == :right
+}
+
+test "a chart needs both headings, and a row" {
+  expect parse("") fails :missing_heading("legend:")
+  expect parse("chart:\n.\nlegend:\n. = k") fails :missing_heading("chart:")
+  expect parse("legend:\n. = k\nchart:\n\n") fails :no_rows
+}
+
+test "an unknown or repeated setting is refused" {
+  line = each("hello", "size: 3", "title: again", "first row: right side", "first row: left")
+  expect parse(sample.replace("side\n", "side\n{line}\n")) fails :in_line(
+    Line { number: 4, .. },
+    :bad_setting,
+  )
+}
+
+test "a mistake comes with its line" {
+  expect parse(sample.replace("# = p", "# p")) fails :in_line(
+    Line { number: 7, .. },
+    :in_legend(:bad_entry),
+  )
+  expect parse(sample.replace(".  2", ".  3")) fails :in_line(
+    Line { number: 10, .. },
+    :in_row(:misnumbered("3", 2)),
+  )
+  expect parse(sample.replace("Dots", "\u{1b}[2J")) fails :in_line(
+    Line { number: 2, .. },
+    :control_character,
+  )
+}
