@@ -1,0 +1,57 @@
+// Facts about repeated lists, which the proofs in other modules use.
+
+pub proof fn repeats_add<T: Exact>(items: [T], a: Int, b: Int) {
+  require a >= 0, b >= 0
+  decreases b
+  claim identical(items.repeat(a) + items.repeat(b), items.repeat(a + b))
+
+  if b > 0 { repeats_add(items, a, b - 1) }
+}
+
+pub proof fn reversed_repeats<T: Exact>(items: [T], times: Int) {
+  require times >= 0
+  decreases times
+  claim identical(items.repeat(times).reversed(), items.reversed().repeat(times))
+
+  if times > 0 {
+    reversed_repeats(items, times - 1)
+    reversed_join(items.repeat(times - 1), items)
+    repeats_add(items.reversed(), 1, times - 1)
+  }
+}
+
+proof fn filter_map_join<T: Exact, U: Exact>(a: [T], b: [T], f: fn(T) -> U?) {
+  decreases b.size
+  claim identical((a + b).filter_map(f), a.filter_map(f) + b.filter_map(f))
+
+  if b.size > 0 { filter_map_join(a, b[..b.size - 1], f) }
+}
+
+proof fn filter_map_repeats<T: Exact, U: Exact>(items: [T], times: Int, f: fn(T) -> U?) {
+  require times >= 0
+  decreases times
+  claim identical(items.repeat(times).filter_map(f), items.filter_map(f).repeat(times))
+
+  if times > 0 {
+    filter_map_repeats(items, times - 1, f)
+    filter_map_join(items.repeat(times - 1), items, f)
+  }
+}
+
+pub proof fn filter_map_parts<T: Exact, U: Exact>(
+  a: [T],
+  b: [T],
+  times: Int,
+  c: [T],
+  f: fn(T) -> U?,
+) {
+  require times >= 0
+  claim identical(
+    (a + b.repeat(times) + c).filter_map(f),
+    a.filter_map(f) + b.filter_map(f).repeat(times) + c.filter_map(f),
+  )
+
+  filter_map_join(a + b.repeat(times), c, f)
+  filter_map_join(a, b.repeat(times), f)
+  filter_map_repeats(b, times, f)
+}

@@ -1,0 +1,113 @@
+// Turns a row as it looks from the front into stitches in the order that they're worked.
+import ./chart { Side }
+import ./legend { Symbol }
+import ./lemmas
+import ./rows { DrawnRow }
+import ./stitches { Stitch }
+
+pub data WorkedRow { before: List<Stitch>, repeat: List<Stitch> = [], after: List<Stitch> = [] }
+pub data NoWrongSide { symbol: Text, name: Text }
+
+pub spec fn WorkedRow.in_full(self, repeats: Size) -> [Stitch] {
+  @before + @repeat.repeat(repeats) + @after
+}
+
+// The row as it would be drawn with its frame copied out.
+pub spec fn drawn_in_full(row: DrawnRow, repeats: Size) -> [Symbol] {
+  row.left + row.frame.repeat(repeats) + row.right
+}
+
+pub spec fn from_front(symbol: Symbol) -> Stitch? {
+  if symbol.meaning is :stitch(front, _) { front } else { none }
+}
+
+pub spec fn from_back(symbol: Symbol) -> Stitch? {
+  if symbol.meaning is :stitch(front, some(name)) { Stitch { ..front, name } } else { none }
+}
+
+pub fn read_row(row: DrawnRow, side: Side) -> WorkedRow {
+  // At any size, the right side is worked from right to left, and the wrong side from left to right
+  // with each stitch reversed in kind. Placeholders are left out.
+  claim if succeeds {
+    every repeats: Size {
+      result.in_full(repeats) == match side {
+        :right => drawn_in_full(row, repeats).reversed().filter_map(from_front)
+        :wrong => drawn_in_full(row, repeats).filter_map(from_back)
+      }
+    }
+  }
+
+  // A stitch that can't be reversed is refused, and never skipped.
+  claim fails
+    == (side == :wrong
+      and (row.left + row.frame + row.right).any(symbol => symbol.meaning is :stitch(_, none)))
+
+  proof reads_in_parts(row)
+  match side {
+    :right => WorkedRow {
+      before: read_front(row.right),
+      repeat: read_front(row.frame),
+      after: read_front(row.left),
+    }
+    :wrong => WorkedRow {
+      before: read_back(row.left),
+      repeat: read_back(row.frame),
+      after: read_back(row.right),
+    }
+  }
+}
+
+fn read_front(symbols: [Symbol]) -> List<Stitch> {
+  claim result == symbols.reversed().filter_map(from_front)
+
+  symbols.reversed().filter_map(symbol => match symbol.meaning {
+    :placeholder => none
+    :stitch(front, _) => some(front)
+  })
+}
+
+fn read_back(symbols: [Symbol]) -> List<Stitch> {
+  claim if succeeds { result == symbols.filter_map(from_back) }
+  claim fails == symbols.any(symbol => symbol.meaning is :stitch(_, none))
+
+  var worked = List<Stitch>()
+  for symbol in symbols {
+    match symbol.meaning {
+      :placeholder => {}
+      :stitch(front, some(name)) => worked.push(Stitch { ..front, name })
+      :stitch(front, none) => fail NoWrongSide { symbol: symbol.drawing, name: front.name }
+    }
+  }
+
+  worked
+}
+
+// Reading a row's three parts is the same as reading the whole row with its frame copied out.
+proof fn reads_in_parts(row: DrawnRow) {
+  claim every repeats: Size {
+    drawn_in_full(row, repeats).reversed().filter_map(from_front)
+      == row.right.reversed().filter_map(from_front)
+        + row.frame.reversed().filter_map(from_front).repeat(repeats)
+        + row.left.reversed().filter_map(from_front)
+  } by {
+    reversed_join(row.left + row.frame.repeat(repeats), row.right)
+    reversed_join(row.left, row.frame.repeat(repeats))
+    lemmas.reversed_repeats(row.frame, repeats)
+    lemmas.filter_map_parts(
+      row.right.reversed(),
+      row.frame.reversed(),
+      repeats,
+      row.left.reversed(),
+      from_front,
+    )
+  }
+
+  claim every repeats: Size {
+    drawn_in_full(row, repeats).filter_map(from_back)
+      == row.left.filter_map(from_back)
+        + row.frame.filter_map(from_back).repeat(repeats)
+        + row.right.filter_map(from_back)
+  } by {
+    lemmas.filter_map_parts(row.left, row.frame, repeats, row.right, from_back)
+  }
+}
