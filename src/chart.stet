@@ -13,7 +13,7 @@ pub data Line { number: Int, text: Text }
 pub data ChartRow { drawn: DrawnRow, source: Line }
 
 // `rows` starts with row 1, which is the last in the file.
-pub data Chart { title: Text?, first_side: Side, rows: List<ChartRow> }
+pub data Chart { title: Text?, first_side: Side, rows: List<ChartRow> } where rows.size > 0
 
 pub type ChartError = missing_heading(Text) | no_rows | in_line(Line, LineError)
 pub type LineError = control_character | bad_setting | in_legend(LegendError) | in_row(RowError)

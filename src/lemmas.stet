@@ -55,3 +55,18 @@ pub proof fn filter_map_parts<T: Exact, U: Exact>(
   filter_map_join(a, b.repeat(times), f)
   filter_map_repeats(b, times, f)
 }
+
+proof fn sum_repeats<T: Exact>(items: [T], times: Int, f: fn(T) -> Int) {
+  require times >= 0
+  decreases times
+  claim items.repeat(times).sum(f) == items.sum(f) * times
+
+  if times > 0 { sum_repeats(items, times - 1, f) }
+}
+
+pub proof fn sum_parts<T: Exact>(a: [T], b: [T], times: Int, c: [T], f: fn(T) -> Int) {
+  require times >= 0
+  claim (a + b.repeat(times) + c).sum(f) == a.sum(f) + c.sum(f) + b.sum(f) * times
+
+  sum_repeats(b, times, f)
+}

@@ -25,17 +25,19 @@ pub spec fn from_back(symbol: Symbol) -> Stitch? {
   if symbol.meaning is :stitch(front, some(name)) { Stitch { ..front, name } } else { none }
 }
 
-pub fn read_row(row: DrawnRow, side: Side) -> WorkedRow {
-  // At any size, the right side is worked from right to left, and the wrong side from left to right
-  // with each stitch reversed in kind. Placeholders are left out.
-  claim if succeeds {
-    every repeats: Size {
-      result.in_full(repeats) == match side {
-        :right => drawn_in_full(row, repeats).reversed().filter_map(from_front)
-        :wrong => drawn_in_full(row, repeats).filter_map(from_back)
-      }
+// At any size, the right side is worked from right to left, and the wrong side from left to right
+// with each stitch reversed in kind. Placeholders are left out.
+pub spec fn shows(worked: WorkedRow, row: DrawnRow, side: Side) -> Bool {
+  every repeats: Size {
+    worked.in_full(repeats) == match side {
+      :right => drawn_in_full(row, repeats).reversed().filter_map(from_front)
+      :wrong => drawn_in_full(row, repeats).filter_map(from_back)
     }
   }
+}
+
+pub fn read_row(row: DrawnRow, side: Side) -> WorkedRow {
+  claim if succeeds { shows(result, row, side) }
 
   // A stitch that can't be reversed is refused, and never skipped.
   claim fails
