@@ -154,6 +154,5 @@ const digit_set = ascii_set("0123456789")
 // A stitch called "k2" or "p1 tbl" couldn't be told from a run of standard stitches.
 fn is_named_like_a_run(name: Str) -> Bool {
   (first_word, _) = name.cut(' ')
-  without_number = first_word.trim_end_chars(digit_set) + name[first_word.size..]
-  stitches.find_standard(without_number) is some(standard) and standard.is_counted
+  stitches.is_counted(first_word.trim_end_chars(digit_set) + name[first_word.size..])
 }

@@ -52,6 +52,10 @@ pub fn find_standard(name: Str) -> Standard? {
   Standard.all.first_where(standard => standard.written.equals_no_case_ascii(name))
 }
 
+pub fn is_counted(name: Str) -> Bool {
+  find_standard(name) is some(standard) and standard.is_counted
+}
+
 // Finds a standard stitch or a cable, whatever the case of the name's letters.
 pub fn find_known(name: Str) -> Stitch? {
   if find_standard(name) is some(standard) { standard.stitch() } else { find_cable(name) }

@@ -1,0 +1,48 @@
+// Tells the user what's wrong with a chart, and shows where. `file` is the chart's name.
+import ./chart { ChartError, Line }
+import ./counts { Count }
+import ./pattern { Method, Mismatch, PatternError }
+import ./writing { stitch_count }
+
+pub fn chart_error(file: Str, error: ChartError) -> Text {
+  match error {
+    :missing_heading(heading) =>
+      "{file}: there's no `{heading}` line: a chart has `legend:` and its symbols, and then "
+        + "`chart:` and its rows"
+    :no_rows => "{file}: there are no rows after `chart:`"
+
+    // This line isn't safe to show.
+    :in_line(line, :control_character) =>
+      "{file}:{line.number}: {chart.LineError.control_character.message()}"
+    :in_line(line, problem) => at_line(file, line, problem.message())
+  }
+}
+
+pub fn pattern_error(file: Str, method: Method, error: PatternError) -> Text {
+  match error {
+    :irreversible(number, line, stitch) => at_line(
+      file,
+      line,
+      "row {number} is worked from the wrong side, but `{stitch.symbol}` ({stitch.name}) has no "
+        + "wrong-side form: add `, wrong side NAME` to it in the legend",
+    )
+    :mismatches(found) => found.map(mismatch => mismatch_text(file, method, mismatch)).join("\n")
+  }
+}
+
+fn at_line(file: Str, line: Line, message: Str) -> Text {
+  "{file}:{line.number}: {message}\n  {line.text}"
+}
+
+// The two rows are shown as they are in the chart, with the later one above.
+fn mismatch_text(file: Str, method: Method, mismatch: Mismatch) -> Text {
+  is_framed = mismatch.used.per_repeat > 0 or mismatch.left.per_repeat > 0
+  message = "{method.row} {mismatch.number} uses {count_text(mismatch.used, is_framed)}, "
+    + "but {method.row} {mismatch.number - 1} leaves {count_text(mismatch.left, is_framed)}"
+  "{at_line(file, mismatch.source, message)}\n  {mismatch.previous.text}"
+}
+
+fn count_text(count: Count, is_framed: Bool) -> Text {
+  if not is_framed { return stitch_count(count.edges) }
+  "{stitch_count(count.per_repeat)} in the frame and {count.edges} outside it"
+}
