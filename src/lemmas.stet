@@ -8,6 +8,17 @@ pub proof fn repeats_add<T: Exact>(items: [T], a: Int, b: Int) {
   if b > 0 { repeats_add(items, a, b - 1) }
 }
 
+pub proof fn repeats_multiply<T: Exact>(items: [T], a: Int, b: Int) {
+  require a >= 0, b >= 0
+  decreases b
+  claim identical(items.repeat(a).repeat(b), items.repeat(a * b))
+
+  if b > 0 {
+    repeats_multiply(items, a, b - 1)
+    repeats_add(items, a * (b - 1), a)
+  }
+}
+
 pub proof fn reversed_repeats<T: Exact>(items: [T], times: Int) {
   require times >= 0
   decreases times
