@@ -1,24 +1,28 @@
 // How many stitches a row uses and makes, and whether each row fits the one before it.
 import ./lemmas
 import ./reading { WorkedRow }
-import ./stitches { Stitch }
+import ./stitches { Stitch, Times }
 
 // A number of stitches that depends on how many times the frame is worked.
 pub data Count { edges: Size, per_repeat: Size }
 
-pub spec fn uses_at(row: WorkedRow, repeats: Size) -> Int {
+pub fn Count.at(self, repeats: Int) -> i128 {
+  claim result == @edges + @per_repeat * repeats
+
+  i128(@per_repeat) * repeats + @edges
+}
+
+pub spec fn uses_at(row: WorkedRow, repeats: Times) -> Int {
   row.in_full(repeats).sum(stitch => Int(stitch.uses))
 }
 
-pub spec fn makes_at(row: WorkedRow, repeats: Size) -> Int {
+pub spec fn makes_at(row: WorkedRow, repeats: Times) -> Int {
   row.in_full(repeats).sum(stitch => Int(stitch.makes))
 }
 
 // At every size, `row` uses exactly the stitches that `previous` leaves.
 pub spec fn follows(previous: WorkedRow, row: WorkedRow) -> Bool {
-  every repeats: Size {
-    repeats == 0 or uses_at(row, repeats) == makes_at(previous, repeats)
-  }
+  every repeats: Times { uses_at(row, repeats) == makes_at(previous, repeats) }
 }
 
 pub fn used_by(stitches: [Stitch]) -> Int { stitches.sum(stitch => Int(stitch.uses)) }
@@ -26,7 +30,7 @@ pub fn used_by(stitches: [Stitch]) -> Int { stitches.sum(stitch => Int(stitch.us
 fn made_by(stitches: [Stitch]) -> Int { stitches.sum(stitch => Int(stitch.makes)) }
 
 pub fn uses(row: WorkedRow) -> Count {
-  claim every repeats: Size {
+  claim every repeats: Times {
     uses_at(row, repeats) == result.edges + result.per_repeat * repeats
   } by {
     lemmas.sum_parts(row.before, row.repeat, repeats, row.after, stitch => Int(stitch.uses))
@@ -36,7 +40,7 @@ pub fn uses(row: WorkedRow) -> Count {
 }
 
 pub fn makes(row: WorkedRow) -> Count {
-  claim every repeats: Size {
+  claim every repeats: Times {
     makes_at(row, repeats) == result.edges + result.per_repeat * repeats
   } by {
     lemmas.sum_parts(row.before, row.repeat, repeats, row.after, stitch => Int(stitch.makes))

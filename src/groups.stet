@@ -1,7 +1,6 @@
 // Shortens a list of stitches to runs, such as "k3", and groups, such as "[yo, k2tog] 4 times".
-import ./stitches { Stitch }
+import ./stitches { Stitch, Times }
 
-pub type Times = Int where it >= 1
 pub data Run { stitch: Stitch, count: Times }
 
 // A group that's worked only once is written without brackets.

@@ -1,8 +1,8 @@
 // Shortens a whole row without copying out its frame, so that one instruction serves every size.
-import ./groups { Group, Times }
+import ./groups { Group }
 import ./lemmas
 import ./reading { WorkedRow }
-import ./stitches { Stitch }
+import ./stitches { Stitch, Times }
 
 // `repeat` is worked `per_frame` times for each repeat of the frame, and `extra` times more.
 pub data Instruction {
@@ -19,7 +19,7 @@ pub fn Instruction.times(self, repeats: Times) -> i128 {
   i128(@per_frame) * repeats + @extra
 }
 
-pub spec fn Instruction.expand(self, repeats: Size) -> [Stitch] {
+pub spec fn Instruction.expand(self, repeats: Times) -> [Stitch] {
   groups.expand(@before)
     + groups.expand(@repeat).repeat(@per_frame * repeats + @extra)
     + groups.expand(@after)
@@ -35,7 +35,7 @@ pub fn shorten_as_drawn(row: WorkedRow) -> List<Group> {
 // Cuts the frame down to its shortest motif, and joins to it any copies of that on either side. So
 // a row that's all knit is one run, wherever its frame is.
 pub fn shorten(row: WorkedRow) -> Instruction {
-  claim every repeats: Size { result.expand(repeats) == row.in_full(repeats) }
+  claim every repeats: Times { result.expand(repeats) == row.in_full(repeats) }
 
   if row.repeat.is_empty() {
     return Instruction { before: groups.shorten(row.before + row.after) }
@@ -47,7 +47,7 @@ pub fn shorten(row: WorkedRow) -> Instruction {
   before = row.before[..row.before.size - motif.size * leading]
   after = row.after[motif.size * trailing..]
 
-  prove every repeats: Size {
+  prove every repeats: Times {
     before + motif.repeat(per_frame * repeats + leading + trailing) + after == row.in_full(repeats)
   } by {
     lemmas.repeats_multiply(motif, per_frame, repeats)

@@ -1,4 +1,4 @@
-// knit [CHART] [--circular]
+// knit [CHART] [--width N | --repeats N] [--circular]
 //
 // Reads a chart, and prints its written instructions. This is the only module that uses ports.
 import cli
@@ -6,15 +6,28 @@ import io
 import ./chart { ChartError }
 import ./pattern { Method, PatternError }
 import ./reports
+import ./sizes { Request, SizeError, Width }
+import ./stitches { Times }
 import ./writing
 
 // Turns a knitting chart into written rows. Reads standard input if there's no CHART.
 data Options {
   chart: cli.FileOrDash?,
-  circular: Bool,  // work in the round, with every round read from the right side
+  width: Width?,    // how many stitches to cast on
+  repeats: Times?,  // how many times to work the frame, in place of a width
+  circular: Bool,   // work in the round, with every round read from the right side
+} where width is none or repeats is none, "give --width or --repeats, but not both"
+
+Options is cli.Cli {
+  chart as "CHART",
+  width as "-w --width N",
+  repeats as "-r --repeats N",
+  circular as "-c --circular"
 }
 
-Options is cli.Cli { chart as "CHART", circular as "-c --circular" }
+fn Options.request(self) -> Request {
+  if @width is some(width) { :width(width) } else { :repeats(@repeats else 1) }
+}
 
 table Failure | exit_code: u8 {
   refused     | 1
@@ -32,10 +45,11 @@ fn main() -> u8 {
   name = file?.text() else "stdin"
   text = bytes.utf8() else return refuse("{name}: a chart has to be UTF-8 text")
   method: Method = if options.circular { :circular } else { :flat }
-  page = instructions(text, method) catch e {
+  page = write_out(text, method, options.request()) catch e {
     return refuse(match e {
       ChartError(error) => reports.chart_error(name, error)
       PatternError(error) => reports.pattern_error(name, method, error)
+      SizeError(error) => reports.size_error(name, error)
     })
   }
 
@@ -46,9 +60,10 @@ fn main() -> u8 {
   0
 }
 
-fn instructions(text: Str, method: Method) -> Text {
+fn write_out(text: Str, method: Method, request: Request) -> Text {
   charted = chart.parse(text)
-  writing.write(charted.title, pattern.follow(charted, method))
+  knitted = pattern.follow(charted, method)
+  writing.write(charted.title, knitted, sizes.repeats_for(knitted, request))
 }
 
 fn refuse(message: Str) -> u8 {

@@ -55,6 +55,68 @@ test "circular work reverses nothing" with scenarios {
   })
 }
 
+test "a width repeats the frame" with scenarios {
+  with_tool(() => {
+    expect run_command(each("lace --width 32", "lace --repeats 5")) == printed("""
+      Little lace
+
+      Cast on 32 sts.
+      Row 1 (RS): p1, k30, p1.
+      Row 2 (WS): k1, [p2, p2tog, yo, ssp, yo] 5 times, k1.
+      Row 3 (RS): p1, [p2, 2/2 RC] 5 times, p1.
+      """)
+  })
+}
+
+const gathers = """
+  legend:
+    . = k
+    O = yo
+    / = k2tog
+    x = no stitch
+  chart:
+    . | x x x x x x / / / | .
+    . | / / / x x x . . . | .
+    O | . O . O . O . . . | /
+  """
+
+test "a row that changes the count says what it leaves" with scenarios {
+  with_tool(() => {
+    expect run_command("-w 26", input: gathers) == printed("""
+      Cast on 26 sts.
+      Row 1 (RS): k2tog, *k3, [yo, k1] 3 times; rep from * 3 more times, yo. (38 sts)
+      Row 2 (WS): p1, [(p2tog) 3 times, p3] 4 times, p1. (26 sts)
+      Row 3 (RS): k1, (k2tog) 12 times, k1. (14 sts)
+      """)
+    expect run_command("-w 14", input: gathers).stdout.contains("; rep from * once more, yo.")
+  })
+}
+
+test "the largest width doesn't overflow" with scenarios {
+  with_tool(() => {
+    expect run_command("-w 9223372036854775807", input: "legend:\nV = kfb\nchart:\n|V|")
+      == printed("""
+        Cast on 9223372036854775807 sts.
+        Row 1 (RS): (kfb) 9223372036854775807 times. (18446744073709551614 sts)
+        """)
+  })
+}
+
+test "a size that the chart can't make is refused" with scenarios {
+  with_tool(() => {
+    takes = "lace: the chart takes a multiple of 6 sts plus 2"
+    expect run_command("lace -w 30")
+      == refused("{takes}, so it can't be 30 wide: the nearest widths are 26 and 32")
+    expect run_command("lace -w 2")
+      == refused("{takes}, so it can't be 2 wide: the smallest width is 8")
+    expect run_command("-w 14", input: lace.replace("|", ""))
+      == refused("stdin: the chart has no frame to repeat, so it's always 8 sts wide")
+    expect run_command("-w 1", input: "legend:\n. = k\nO = yo\nchart:\n.|O|") == refused(
+      "stdin: the frame uses none of the cast-on stitches, so give --repeats in place of --width"
+    )
+  })
+}
+
 test "a mismatch is shown with both rows, and nothing is written" with scenarios {
   with_tool(() => {
     expect run_command("", input: lace.replace("/ O", "/ x")) == refused("""
@@ -95,7 +157,9 @@ test "a missing file or a wrong option exits with 2" with scenarios {
   with_tool(() => {
     expect run_command("x")
       == CommandResult { exit_code: 2, stderr: "knit: \"x\": no such file or folder\n" }
-    expect run_command("lace --sideways").exit_code == 2
+    expect run_command(
+      each("lace --sideways", "lace -w 0", "lace -r -1", "lace -w 8 -r 1")
+    ).exit_code == 2
     expect run_command("--help").stdout.contains("--circular")
   })
 }

@@ -3,17 +3,17 @@ import ./chart { Side }
 import ./legend { Symbol }
 import ./lemmas
 import ./rows { DrawnRow }
-import ./stitches { Stitch }
+import ./stitches { Stitch, Times }
 
 pub data WorkedRow { before: List<Stitch>, repeat: List<Stitch> = [], after: List<Stitch> = [] }
 pub data NoWrongSide { symbol: Text, name: Text }
 
-pub spec fn WorkedRow.in_full(self, repeats: Size) -> [Stitch] {
+pub spec fn WorkedRow.in_full(self, repeats: Times) -> [Stitch] {
   @before + @repeat.repeat(repeats) + @after
 }
 
 // The row as it would be drawn with its frame copied out.
-pub spec fn drawn_in_full(row: DrawnRow, repeats: Size) -> [Symbol] {
+pub spec fn drawn_in_full(row: DrawnRow, repeats: Times) -> [Symbol] {
   row.left + row.frame.repeat(repeats) + row.right
 }
 
@@ -28,7 +28,7 @@ pub spec fn from_back(symbol: Symbol) -> Stitch? {
 // At any size, the right side is worked from right to left, and the wrong side from left to right
 // with each stitch reversed in kind. Placeholders are left out.
 pub spec fn shows(worked: WorkedRow, row: DrawnRow, side: Side) -> Bool {
-  every repeats: Size {
+  every repeats: Times {
     worked.in_full(repeats) == match side {
       :right => drawn_in_full(row, repeats).reversed().filter_map(from_front)
       :wrong => drawn_in_full(row, repeats).filter_map(from_back)
@@ -86,7 +86,7 @@ fn read_back(symbols: [Symbol]) -> List<Stitch> {
 
 // Reading a row's three parts is the same as reading the whole row with its frame copied out.
 proof fn reads_in_parts(row: DrawnRow) {
-  claim every repeats: Size {
+  claim every repeats: Times {
     drawn_in_full(row, repeats).reversed().filter_map(from_front)
       == row.right.reversed().filter_map(from_front)
         + row.frame.reversed().filter_map(from_front).repeat(repeats)
@@ -104,7 +104,7 @@ proof fn reads_in_parts(row: DrawnRow) {
     )
   }
 
-  claim every repeats: Size {
+  claim every repeats: Times {
     drawn_in_full(row, repeats).filter_map(from_back)
       == row.left.filter_map(from_back)
         + row.frame.filter_map(from_back).repeat(repeats)

@@ -2,7 +2,8 @@
 import ./chart { ChartError, Line }
 import ./counts { Count }
 import ./pattern { Method, Mismatch, PatternError }
-import ./writing { stitch_count }
+import ./sizes { SizeError }
+import ./writing { multiple_text, stitch_count }
 
 pub fn chart_error(file: Str, error: ChartError) -> Text {
   match error {
@@ -27,6 +28,23 @@ pub fn pattern_error(file: Str, method: Method, error: PatternError) -> Text {
         + "wrong-side form: add `, wrong side NAME` to it in the legend",
     )
     :mismatches(found) => found.map(mismatch => mismatch_text(file, method, mismatch)).join("\n")
+  }
+}
+
+pub fn size_error(file: Str, error: SizeError) -> Text {
+  match error {
+    :no_frame(width) =>
+      "{file}: the chart has no frame to repeat, so it's always {stitch_count(width)} wide"
+    :misfit(width, cast_on) => {
+      advice = match sizes.nearest_widths(width, cast_on) {
+        (some(below), above) => "the nearest widths are {below} and {above}"
+        (none, smallest) => "the smallest width is {smallest}"
+      }
+
+      "{file}: the chart takes {multiple_text(cast_on)}, so it can't be {width} wide: {advice}"
+    }
+    :needs_repeats =>
+      "{file}: the frame uses none of the cast-on stitches, so give --repeats in place of --width"
   }
 }
 

@@ -3,6 +3,9 @@
 // One thing to do. It takes `uses` stitches off the left needle, and puts `makes` on the right one.
 pub data Stitch { name: Text, uses: u16, makes: u16 }
 
+// How often something is worked.
+pub type Times = Int where it >= 1
+
 // `reverse` is what to work on the wrong side, so that the front shows this stitch.
 // A run of a stitch that `is_counted` is written with a number in its name, as in "k3 tbl".
 pub table Standard | written: Str | uses: u16 | makes: u16 | reverse: Standard?

@@ -1,17 +1,22 @@
 // Puts a pattern into the words that knitters use.
-import ./counts
-import ./groups { Group }
+import ./counts { Count }
+import ./groups { Group, Run }
+import ./instructions
 import ./pattern { Method, Pattern, PatternRow }
-import ./stitches { Stitch }
+import ./reading { WorkedRow }
+import ./stitches { Stitch, Times }
 
-pub fn write(title: Text?, knitted: Pattern) -> Text {
+pub fn write(title: Text?, knitted: Pattern, repeats: Times) -> Text {
   var page = if title is some(text) { "{text}\n\n" } else { "" }
   first = counts.uses(knitted.rows[0].worked)
-  page += "Cast on {stitch_count(first.edges + first.per_repeat)}.\n"
+  page += "Cast on {stitch_count(first.at(repeats))}.\n"
   if knitted.method == :circular { page += "Join to work in the round.\n" }
 
   for index, row in knitted.rows {
-    page += "{label(index + 1, row, knitted.method)}: {row_text(row)}.\n"
+    page += "{label(index + 1, row, knitted.method)}: {row_text(row.worked, repeats)}."
+    made = counts.makes(row.worked).at(repeats)
+    if made != counts.uses(row.worked).at(repeats) { page += " ({stitch_count(made)})" }
+    page += "\n"
   }
 
   page
@@ -21,6 +26,11 @@ pub fn stitch_count(count: i128) -> Text {
   if count == 1 { "1 st" } else { "{count} sts" }
 }
 
+pub fn multiple_text(count: Count) -> Text {
+  multiple = "a multiple of {stitch_count(count.per_repeat)}"
+  if count.edges == 0 { multiple } else { "{multiple} plus {count.edges}" }
+}
+
 fn label(number: Int, row: PatternRow, method: Method) -> Text {
   match method {
     :flat => "{method.short_row} {number} ({row.side.abbreviation})"
@@ -28,10 +38,33 @@ fn label(number: Int, row: PatternRow, method: Method) -> Text {
   }
 }
 
-fn row_text(row: PatternRow) -> Text {
-  shortened = groups.shorten(row.worked.before + row.worked.repeat + row.worked.after)
-  shortened.map(group_text).join(", ")
+fn row_text(row: WorkedRow, repeats: Times) -> Text {
+  if repeats == 1 { return groups_text(instructions.shorten_as_drawn(row)) }
+
+  instruction = instructions.shorten(row)
+  var parts = instruction.before.map(group_text)
+  if not instruction.repeat.is_empty() {
+    parts.push(counted_repeat(instruction.repeat, instruction.times(repeats)))
+  }
+
+  (parts + instruction.after.map(group_text)).join(", ")
 }
+
+// Brackets are hard to follow inside other brackets, so a repeat that holds any has a star instead.
+fn counted_repeat(repeat: [Group], times: i128) -> Text {
+  if only_stitch(repeat) is some(stitch) { return run_text(stitch, times) }
+
+  body = groups_text(repeat)
+  if repeat.all(group => group.times == 1) { return "[{body}] {times_text(times)}" }
+  "*{body}; rep from * {if times == 2 { "once more" } else { "{times - 1} more times" }}"
+}
+
+fn only_stitch(repeat: [Group]) -> Stitch? {
+  [Group { runs: [Run { stitch, count: 1 }], times: 1 }] = repeat else return none
+  stitch
+}
+
+fn groups_text(shortened: [Group]) -> Text { shortened.map(group_text).join(", ") }
 
 fn group_text(group: Group) -> Text {
   runs = group.runs.map(run => run_text(run.stitch, run.count)).join(", ")
