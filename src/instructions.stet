@@ -1,4 +1,5 @@
 // Shortens a whole row without copying out its frame, so that one instruction serves every size.
+import ./counts
 import ./groups { Group }
 import ./lemmas
 import ./reading { WorkedRow }
@@ -11,6 +12,7 @@ pub data Instruction {
   after: List<Group> = [],
   per_frame: Times = 1,
   extra: Size = 0,
+  used_after: Size = 0,  // The stitches that `repeat` has to leave on the needle.
 }
 
 pub fn Instruction.times(self, repeats: Times) -> i128 {
@@ -36,6 +38,7 @@ pub fn shorten_as_drawn(row: WorkedRow) -> List<Group> {
 // a row that's all knit is one run, wherever its frame is.
 pub fn shorten(row: WorkedRow) -> Instruction {
   claim every repeats: Times { result.expand(repeats) == row.in_full(repeats) }
+  claim result.used_after == groups.expand(result.after).sum(stitch => Int(stitch.uses))
 
   if row.repeat.is_empty() {
     return Instruction { before: groups.shorten(row.before + row.after) }
@@ -61,6 +64,7 @@ pub fn shorten(row: WorkedRow) -> Instruction {
     after: groups.shorten(after),
     per_frame,
     extra: leading + trailing,
+    used_after: counts.used_by(after),
   }
 }
 

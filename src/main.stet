@@ -10,7 +10,8 @@ import ./sizes { Request, SizeError, Width }
 import ./stitches { Times }
 import ./writing
 
-// Turns a knitting chart into written rows. Reads standard input if there's no CHART.
+// Turns a knitting chart into written rows. Reads standard input if there's no CHART, and writes
+// for every size if none is given.
 data Options {
   chart: cli.FileOrDash?,
   width: Width?,    // how many stitches to cast on
@@ -25,8 +26,12 @@ Options is cli.Cli {
   circular as "-c --circular"
 }
 
-fn Options.request(self) -> Request {
-  if @width is some(width) { :width(width) } else { :repeats(@repeats else 1) }
+fn Options.request(self) -> Request? {
+  if @width is some(width) {
+    :width(width)
+  } else {
+    @repeats.map(repeats => Request.repeats(repeats))
+  }
 }
 
 table Failure | exit_code: u8 {
@@ -60,10 +65,10 @@ fn main() -> u8 {
   0
 }
 
-fn write_out(text: Str, method: Method, request: Request) -> Text {
+fn write_out(text: Str, method: Method, request: Request?) -> Text {
   charted = chart.parse(text)
   knitted = pattern.follow(charted, method)
-  writing.write(charted.title, knitted, sizes.repeats_for(knitted, request))
+  writing.write(charted.title, knitted, sizes.choose(knitted, request))
 }
 
 fn refuse(message: Str) -> u8 {

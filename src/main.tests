@@ -29,7 +29,7 @@ fn refused(text: Str) -> CommandResult { CommandResult { exit_code: 1, stderr: "
 
 test "flat work reverses every other row" with scenarios {
   with_tool(() => {
-    expect run_command("lace") == printed("""
+    expect run_command("lace -w 8") == printed("""
       Little lace
 
       Cast on 8 sts.
@@ -43,7 +43,7 @@ test "flat work reverses every other row" with scenarios {
 
 test "circular work reverses nothing" with scenarios {
   with_tool(() => {
-    expect run_command("lace --circular") == printed("""
+    expect run_command("lace -w 8 --circular") == printed("""
       Little lace
 
       Cast on 8 sts.
@@ -65,6 +65,26 @@ test "a width repeats the frame" with scenarios {
       Row 2 (WS): k1, [p2, p2tog, yo, ssp, yo] 5 times, k1.
       Row 3 (RS): p1, [p2, 2/2 RC] 5 times, p1.
       """)
+  })
+}
+
+test "with no size, a framed chart is written for all of them" with scenarios {
+  with_tool(() => {
+    expect run_command("lace") == printed("""
+      Little lace
+
+      Cast on a multiple of 6 sts plus 2 (8, 14, 20, ...).
+      Row 1 (RS): p1, k to last st, p1.
+      Row 2 (WS): k1, *p2, p2tog, yo, ssp, yo; rep from * to last st, k1.
+      Row 3 (RS): p1, *p2, 2/2 RC; rep from * to last st, p1.
+      """)
+    expect run_command("", input: lace.replace("|", "")) == run_command("lace -r 1")
+    expect run_command("", input: "legend:\n. = k\n/ = k2tog\nV = kfb\nchart:\n.|/|\n/|V|")
+      == printed("""
+        Cast on 3 sts or more.
+        Row 1 (RS): *kfb; rep from * to last 2 sts, k2tog. (a multiple of 2 sts plus 1)
+        Row 2 (WS): p1, *p2tog; rep from * to end. (2 sts or more)
+        """)
   })
 }
 
@@ -114,6 +134,10 @@ test "a size that the chart can't make is refused" with scenarios {
     expect run_command("-w 1", input: "legend:\n. = k\nO = yo\nchart:\n.|O|") == refused(
       "stdin: the frame uses none of the cast-on stitches, so give --repeats in place of --width"
     )
+    expect run_command("", input: "legend:\n. = k\nO = yo\nchart:\n.|O|") == refused("""
+      stdin:5: this row's frame uses no stitches, so it can't be repeated "to end": give --width or --repeats
+        .|O|
+      """)
   })
 }
 

@@ -1,4 +1,5 @@
 // Works out how many times to repeat the frame, for the size that the knitter asks for.
+import ./chart { Line }
 import ./counts { Count }
 import ./pattern { Pattern }
 import ./stitches { Times }
@@ -9,9 +10,26 @@ pub type Request = width(Width) | repeats(Times)
 pub type SizeError =
   | no_frame(Size)  // The chart always has this width.
   | misfit(Width, cast_on: Count)
-  | needs_repeats  // Row 1's frame uses no stitches.
+  | needs_repeats     // Row 1's frame uses no stitches.
+  | needs_size(Line)  // This row's frame uses no stitches, so "to end" would never end.
 
-pub fn repeats_for(knitted: Pattern, request: Request) -> Times {
+// With no request, a chart that has a frame is written for all its sizes at once.
+pub type Sizing = every_size | repeats(Times)
+
+pub fn choose(knitted: Pattern, request: Request?) -> Sizing {
+  if request is some(size) { return :repeats(repeats_for(knitted, size)) }
+  if not has_frame(knitted) { return :repeats(1) }
+
+  for row in knitted.rows {
+    if not row.worked.repeat.is_empty() and counts.used_by(row.worked.repeat) == 0 {
+      fail SizeError.needs_size(row.source)
+    }
+  }
+
+  :every_size
+}
+
+fn repeats_for(knitted: Pattern, request: Request) -> Times {
   // Row 1 uses exactly the stitches that were asked for.
   claim if succeeds and request is :width(width) {
     counts.uses_at(knitted.rows[0].worked, result) == width
@@ -49,9 +67,7 @@ pub fn repeats_for(knitted: Pattern, request: Request) -> Times {
   }
 }
 
-pub fn has_frame(knitted: Pattern) -> Bool {
-  knitted.rows.any(row => not row.worked.repeat.is_empty())
-}
+fn has_frame(knitted: Pattern) -> Bool { knitted.rows.any(row => not row.worked.repeat.is_empty()) }
 
 // The widths that the chart can make on either side of one that it can't. There may be none below.
 pub fn nearest_widths(width: Width, cast_on: Count) -> (i128?, i128) {

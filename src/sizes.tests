@@ -24,6 +24,12 @@ test "a width can't size a frame that starts from nothing" {
   expect repeats_for(knitted, :repeats(4)) == 4
 }
 
+test "a chart is written for every size if the needles show when each repeat ends" {
+  expect choose(pattern_of(". | . O | ."), none) == :every_size
+  expect choose(pattern_of(". | x | ."), none) == :repeats(1)
+  expect choose(pattern_of(". | O | ."), none) fails :needs_size(_)
+}
+
 test nearest_widths {
   1, Count { edges: 3, per_repeat: 4 }  => (none, 7)
   3, Count { edges: 3, per_repeat: 4 }  => (none, 7)

@@ -4,22 +4,35 @@ import ./groups { Group, Run }
 import ./instructions
 import ./pattern { Method, Pattern, PatternRow }
 import ./reading { WorkedRow }
-import ./stitches { Stitch, Times }
+import ./sizes { Sizing }
+import ./stitches { Stitch }
 
-pub fn write(title: Text?, knitted: Pattern, repeats: Times) -> Text {
+pub fn write(title: Text?, knitted: Pattern, sizing: Sizing) -> Text {
   var page = if title is some(text) { "{text}\n\n" } else { "" }
-  first = counts.uses(knitted.rows[0].worked)
-  page += "Cast on {stitch_count(first.at(repeats))}.\n"
+  page += "Cast on {cast_on_text(counts.uses(knitted.rows[0].worked), sizing)}.\n"
   if knitted.method == :circular { page += "Join to work in the round.\n" }
 
   for index, row in knitted.rows {
-    page += "{label(index + 1, row, knitted.method)}: {row_text(row.worked, repeats)}."
-    made = counts.makes(row.worked).at(repeats)
-    if made != counts.uses(row.worked).at(repeats) { page += " ({stitch_count(made)})" }
+    page += "{label(index + 1, row, knitted.method)}: {row_text(row.worked, sizing)}."
+    made = count_text(counts.makes(row.worked), sizing)
+    if made != count_text(counts.uses(row.worked), sizing) { page += " ({made})" }
     page += "\n"
   }
 
   page
+}
+
+fn cast_on_text(count: Count, sizing: Sizing) -> Text {
+  text = count_text(count, sizing)
+  if sizing is not :every_size or count.per_repeat <= 1 { return text }
+  "{text} ({count.at(1)}, {count.at(2)}, {count.at(3)}, ...)"
+}
+
+fn count_text(count: Count, sizing: Sizing) -> Text {
+  match sizing {
+    :every_size => multiple_text(count)
+    :repeats(repeats) => stitch_count(count.at(repeats))
+  }
 }
 
 pub fn stitch_count(count: i128) -> Text {
@@ -27,6 +40,9 @@ pub fn stitch_count(count: i128) -> Text {
 }
 
 pub fn multiple_text(count: Count) -> Text {
+  if count.per_repeat == 0 { return stitch_count(count.edges) }
+  if count.per_repeat == 1 { return "{stitch_count(count.at(1))} or more" }
+
   multiple = "a multiple of {stitch_count(count.per_repeat)}"
   if count.edges == 0 { multiple } else { "{multiple} plus {count.edges}" }
 }
@@ -38,16 +54,34 @@ fn label(number: Int, row: PatternRow, method: Method) -> Text {
   }
 }
 
-fn row_text(row: WorkedRow, repeats: Times) -> Text {
-  if repeats == 1 { return groups_text(instructions.shorten_as_drawn(row)) }
+fn row_text(row: WorkedRow, sizing: Sizing) -> Text {
+  if sizing is :repeats(1) { return groups_text(instructions.shorten_as_drawn(row)) }
 
   instruction = instructions.shorten(row)
   var parts = instruction.before.map(group_text)
   if not instruction.repeat.is_empty() {
-    parts.push(counted_repeat(instruction.repeat, instruction.times(repeats)))
+    parts.push(match sizing {
+      :every_size => open_repeat(instruction.repeat, instruction.used_after)
+      :repeats(repeats) => counted_repeat(instruction.repeat, instruction.times(repeats))
+    })
   }
 
   (parts + instruction.after.map(group_text)).join(", ")
+}
+
+// Says where the repeat stops, and not how often it's worked.
+fn open_repeat(repeat: [Group], used_after: Size) -> Text {
+  end = match used_after {
+    0 => "to end"
+    1 => "to last st"
+    else => "to last {used_after} sts"
+  }
+
+  if only_stitch(repeat) is some(stitch) and stitches.is_counted(stitch.name) {
+    return "{stitch.name} {end}"
+  }
+
+  "*{groups_text(repeat)}; rep from * {end}"
 }
 
 // Brackets are hard to follow inside other brackets, so a repeat that holds any has a star instead.
