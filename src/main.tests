@@ -88,6 +88,23 @@ test "with no size, a framed chart is written for all of them" with scenarios {
   })
 }
 
+test "a long row refers to the first one that's the same" with scenarios {
+  with_tool(() => {
+    rows = "-|./O|-\n-|...|-\n".repeat(3)
+    expect run_command("-c", input: "legend:\n. = k\n- = p\nO = yo\n/ = k2tog\nchart:\n{rows}")
+      == printed("""
+        Cast on a multiple of 3 sts plus 2 (5, 8, 11, ...).
+        Join to work in the round.
+        Rnd 1: p1, k to last st, p1.
+        Rnd 2: p1, *yo, k2tog, k1; rep from * to last st, p1.
+        Rnd 3: p1, k to last st, p1.
+        Rnd 4: rep round 2.
+        Rnd 5: p1, k to last st, p1.
+        Rnd 6: rep round 2.
+        """)
+  })
+}
+
 const gathers = """
   legend:
     . = k

@@ -7,13 +7,22 @@ import ./reading { WorkedRow }
 import ./sizes { Sizing }
 import ./stitches { Stitch }
 
+const longest_restated_row = 30
+
 pub fn write(title: Text?, knitted: Pattern, sizing: Sizing) -> Text {
   var page = if title is some(text) { "{text}\n\n" } else { "" }
   page += "Cast on {cast_on_text(counts.uses(knitted.rows[0].worked), sizing)}.\n"
   if knitted.method == :circular { page += "Join to work in the round.\n" }
 
+  var first_with_text = Map<Text, Int>()
   for index, row in knitted.rows {
-    page += "{label(index + 1, row, knitted.method)}: {row_text(row.worked, sizing)}."
+    text = row_text(row.worked, sizing)
+    first = first_with_text.get_or_insert(text, index)
+    reference = "rep {knitted.method.row} {first + 1}"
+
+    // A short row is quicker to read again than to look up.
+    is_referred = first < index and text.size > longest_restated_row
+    page += "{label(index + 1, row, knitted.method)}: {if is_referred { reference } else { text }}."
     made = count_text(counts.makes(row.worked), sizing)
     if made != count_text(counts.uses(row.worked), sizing) { page += " ({made})" }
     page += "\n"
