@@ -1,5 +1,6 @@
 // These tests run the real main on a simulated machine.
 import server/scenarios { CommandResult, run_command, start_command }
+import ./knitter { Square, Sketch }
 
 const lace = """
   title: Little lace
@@ -156,6 +157,37 @@ test "a size that the chart can't make is refused" with scenarios {
         .|O|
       """)
   })
+}
+
+// Checks the printed words, which the proofs stop short of.
+test "a knitter who follows the instructions makes the chart" (
+  sketch: Sketch,
+  is_circular: Bool,
+  repeats: knitter.Few,
+) {
+  rows = knitter.draw(sketch)
+  text = knitter.chart_text(rows, sketch.starts_on_wrong_side)
+  method: Method = if is_circular { :circular } else { :flat }
+  charted = knitter.charted_stitches(rows, repeats, is_circular, sketch.starts_on_wrong_side)
+  width = knitter.used(charted[0])
+
+  expect knitter.knit(write_out(text, method, :width(width)), width) == charted
+  expect knitter.knit(write_out(text, method, :repeats(repeats)), width) == charted
+  expect knitter.knit(write_out(text, method, none), width) == charted
+}
+
+test "a stitch too many in any row is caught" (sketch: Sketch, place: u8, is_in_frame: Bool) {
+  var rows = knitter.draw(sketch)
+  index = 1 + place % (rows.size - 1)
+  if is_in_frame { rows[index].frame.push(Square.knit) } else { rows[index].left.push(Square.knit) }
+
+  _ = write_out(knitter.chart_text(rows, false), :flat, none) catch PatternError.mismatches(found) {
+    expect found.map(mismatch => mismatch.number)
+      == [index + 1, index + 2].filter(number => number <= rows.size)
+    return
+  }
+
+  panic("the chart was accepted")
 }
 
 test "a mismatch is shown with both rows, and nothing is written" with scenarios {

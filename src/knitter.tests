@@ -1,0 +1,215 @@
+// A model for the tests, which calls none of the program's code. It draws charts, works out their
+// stitches square by square, and follows written instructions as a knitter would.
+
+pub table Square | drawing: Str | entry: Str                                 | front: Str | back: Str | uses: Int | makes: Int {
+  knit           | "."          | "k"                                        | "k"        | "p"       | 1         | 1
+  purl           | "•"          | "p"                                        | "p"        | "k"       | 1         | 1
+  twisted        | "Q"          | "k tbl"                                    | "k tbl"    | "p tbl"   | 1         | 1
+  over           | "O"          | "yo"                                       | "yo"       | "yo"      | 0         | 1
+  right          | "/"          | "k2tog"                                    | "k2tog"    | "p2tog"   | 2         | 1
+  left           | "\\"         | "ssk"                                      | "ssk"      | "ssp"     | 2         | 1
+  double         | "V"          | "kfb"                                      | "kfb"      | "pfb"     | 1         | 2
+  blank          | "#"          | "no stitch"                                | ""         | ""        | 0         | 0
+  cable          | "<<>>"       | "2/2 RC, wrong side C4P"                   | "2/2 RC"   | "C4P"     | 4         | 4
+  knot           | "(=)"        | "knot, uses 3, makes 2, wrong side p knot" | "knot"     | "p knot"  | 3         | 2
+}
+
+pub type Few = Int where 1 <= it <= 5
+type Motif = List<Square> where it.size <= 5
+type RowSketches = List<RowSketch> where 2 <= it.size <= 5
+
+data RowSketch { left_share: u8, left: Motif, frame: Motif, right: Motif }
+
+pub data Sketch {
+  edge_width: Int where 0 <= it <= 12,
+  frame_width: Int where 1 <= it <= 16,
+  rows: RowSketches,
+  starts_on_wrong_side: Bool,
+}
+
+pub data Row { left: List<Square>, frame: List<Square>, right: List<Square> }
+
+// Draws rows that each use what the last one left, with a frame that may step sideways.
+pub fn draw(sketch: Sketch) -> List<Row> {
+  var rows = List<Row>(), edge_width = Int(sketch.edge_width), frame_width = Int(sketch.frame_width)
+  for plan in sketch.rows {
+    left_width = plan.left_share % (edge_width + 1)
+    row = Row {
+      left: fill(plan.left, left_width),
+      frame: fill(plan.frame, frame_width),
+      right: fill(plan.right, edge_width - left_width),
+    }
+
+    edge_width = (row.left + row.right).sum(square => square.makes)
+    frame_width = row.frame.sum(square => square.makes)
+    rows.push(row)
+  }
+
+  rows
+}
+
+// Draws up to four copies of the motif, as far as they fit, and then knits the stitches left over.
+fn fill(motif: [Square], width: Int) -> List<Square> {
+  var squares = List<Square>(), left = width
+  for square in motif.repeat(4) {
+    if square.uses > left { break }
+    squares.push(square)
+    left -= square.uses
+  }
+
+  squares + List.filled(left, Square.knit)
+}
+
+pub fn chart_text(rows: [Row], starts_on_wrong_side: Bool) -> Text {
+  var text = if starts_on_wrong_side { "first row: wrong side\nlegend:\n" } else { "legend:\n" }
+  for square in Square.all { text += "{square.drawing} = {square.entry}\n" }
+  text += "chart:\n"
+  for index, row in reverse rows {
+    text += "{drawn(row.left)} | {drawn(row.frame)} | {drawn(row.right)} {index + 1}\n"
+  }
+
+  text
+}
+
+fn drawn(squares: [Square]) -> Text { squares.map(square => square.drawing).join(" ") }
+
+// The names of each row's stitches, in the order that they have to be worked.
+pub fn charted_stitches(
+  rows: [Row],
+  repeats: Int,
+  is_circular: Bool,
+  starts_on_wrong_side: Bool,
+) -> List<List<Text>> {
+  var fabric = List<List<Text>>(), is_turned = starts_on_wrong_side and not is_circular
+  for row in rows {
+    squares = (row.left + row.frame.repeat(repeats) + row.right).filter(square => square != :blank)
+    fabric.push(
+      if is_turned {
+        squares.map(square => "{square.back}")
+      } else {
+        squares.reversed().map(square => "{square.front}")
+      }
+    )
+
+    if not is_circular { is_turned = not is_turned }
+  }
+
+  fabric
+}
+
+fn square_named(name: Str) -> Square {
+  Square.all.first_where(square => square.front == name or square.back == name)
+    else panic("no such stitch: {name}")
+}
+
+pub fn used(names: [Text]) -> Int { names.sum(name => square_named(name).uses) }
+
+// Casts on, and returns the stitches that each row has the knitter work. It panics if a row doesn't
+// use up the stitches on the needle, or if a count in the instructions is wrong.
+pub fn knit(page: Str, cast_on: Int) -> List<List<Text>> {
+  var fabric = List<List<Text>>(), texts = List<Text>(), on_needle = cast_on
+  for line in page.lines() {
+    if line.strip_prefix("Cast on ") is some(count) { check_count(count, on_needle) }
+    (_, some(rest)) = line.cut_text(": ") else continue
+    (written, note) = rest.cut('.')
+    text = match written.words().list() {
+      ["rep", "row" | "round", earlier] => copy texts[number(earlier) - 1]
+      else => "{written}"
+    }
+
+    worked = work(text, on_needle)
+    if used(worked) != on_needle { panic("{line} doesn't use {on_needle} stitches") }
+
+    made = worked.sum(name => square_named(name).makes)
+    if note?.strip_prefix(" (") is some(count) {
+      check_count(count, made)
+    } else if made != on_needle {
+      panic("{line} doesn't say that the count changes")
+    }
+
+    on_needle = made
+    texts.push(text)
+    fabric.push(worked)
+  }
+
+  fabric
+}
+
+fn check_count(text: Str, count: Int) {
+  is_right = match text.words().map(word => word.trim_chars(ascii_set(".)"))) {
+    ["a", "multiple", "of", step, _, "plus", edges, ..] =>
+      (count - number(edges)) % number(step) == 0
+    ["a", "multiple", "of", step, ..] => count % number(step) == 0
+    [least, _, "or", "more"] => count >= number(least)
+    [exact, "st" | "sts"] => count == number(exact)
+    else => false
+  }
+
+  if not is_right { panic("{count} isn't {text}") }
+}
+
+fn number(digits: Str) -> Int { digits.to_int() else panic("not a number: {digits}") }
+
+fn work(text: Str, on_needle: Int) -> List<Text> {
+  var worked = List<Text>(), star = 0
+  for step in steps_in(text) {
+    if step.starts_with("*") { star = worked.size }
+    plain = step.trim_prefix("*")
+    if plain.strip_prefix("rep from * ") is some(how) {
+      body = copy worked[star..]
+      match how.words().list() {
+        ["once", "more"] => worked += body
+        [more, "more", "times"] => worked += body.repeat(number(more))
+        else => work_until(edit worked, body, on_needle, how.trim_prefix("to "))
+      }
+    } else if plain.cut_text(" to ") is (name, some(end)) {
+      work_until(edit worked, ["{name}"], on_needle, end)
+    } else {
+      worked += work_step(plain)
+    }
+  }
+
+  worked
+}
+
+fn work_until(edit worked: List<Text>, body: [Text], on_needle: Int, end: Str) {
+  last = match end.words().list() {
+    ["end"] => 0
+    ["last", "st"] => 1
+    ["last", count, "sts"] => number(count)
+    else => panic("can't work to {end}")
+  }
+
+  while on_needle - used(worked) > last { worked.extend(body) }
+}
+
+// Works a step such as "[k1, yo] twice", "(ssk) 3 times", "k3 tbl" or "yo".
+fn work_step(step: Str) -> List<Text> {
+  if step.starts_with("[") or step.starts_with("(") {
+    (inside, some(how)) = step[1..].cut(if step[0] == '[' { ']' } else { ')' }) else panic("{step}")
+    times = if how == " twice" { 2 } else { number(how.trim_suffix(" times").trim()) }
+    return steps_in(inside).flat_map(work_step).repeat(times)
+  }
+
+  (word, _) = step.cut(' ')
+  if word[0] is 'k' | 'p' and word[1..].to_int() is some(count) {
+    return List.filled(count, word[..1] + step[word.size..])
+  }
+
+  ["{step}"]
+}
+
+// Splits at the commas and semicolons that aren't in brackets.
+fn steps_in(text: Str) -> List<Str> {
+  var steps = List<Str>(), start = 0, depth = 0
+  for at, byte in text.bytes {
+    if byte == '[' { depth += 1 }
+    if byte == ']' { depth -= 1 }
+    if byte is ',' | ';' and depth == 0 {
+      steps.push(text[start..at])
+      start = at + 2
+    }
+  }
+
+  steps + [text[start..]]
+}
