@@ -51,6 +51,12 @@ pub fn follow(charted: Chart, method: Method) -> Pattern {
     every i, row in result.rows { is_reading_of(row, charted, i, method) }
   }
 
+  // A chart whose rows can all be read is only refused if one of them doesn't fit.
+  claim if read_rows(charted, method) returns readings {
+    succeeds
+      == every i in 1..readings.size { counts.follows(readings[i - 1].worked, readings[i].worked) }
+  }
+
   rows = read_rows(charted, method)
   mismatches = find_mismatches(rows)
   if not mismatches.is_empty() { fail PatternError.mismatches(mismatches) }

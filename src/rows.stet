@@ -28,6 +28,30 @@ pub spec fn drawing_of(symbols: [Symbol]) -> [u8] {
   symbols.flat_map(symbol => symbol.drawing.bytes)
 }
 
+// Squares can be divided into a legend's symbols in only one way. So where `divide` puts a bar
+// between two symbols, there's no other reading in which it stands inside one.
+pub proof fn has_one_reading(legend: Legend, a: [Symbol], b: [Symbol]) {
+  require every symbol in a { legend.symbols.has(symbol) }
+  require every symbol in b { legend.symbols.has(symbol) }
+  require drawing_of(a) == drawing_of(b)
+  decreases a.size
+  claim a == b
+
+  if a.size > 0 {
+    prove drawing_of(a) == a[0].drawing.bytes + drawing_of(a[1..])
+  }
+
+  if b.size > 0 {
+    prove drawing_of(b) == b[0].drawing.bytes + drawing_of(b[1..])
+  }
+
+  if a.size > 0 and b.size > 0 {
+    prove a[0].drawing.starts_with(b[0].drawing) or b[0].drawing.starts_with(a[0].drawing)
+    prove a[0] == b[0]
+    has_one_reading(legend, a[1..], b[1..])
+  }
+}
+
 // Reads a line such as `. | O / . | .  3`, where the number may be in either margin, or left out.
 pub fn parse(line: Str, number: Int, legend: Legend) -> DrawnRow {
   (left_margin, rest) = unicode.split_prefix_where(unicode.trim(line), c => c.is_digit())

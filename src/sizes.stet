@@ -37,9 +37,13 @@ fn repeats_for(knitted: Pattern, request: Request) -> Times {
 
   claim if succeeds and request is :repeats(repeats) { result == repeats }
 
-  // A width is only refused if no size has it, or if every size does.
+  // A width is only refused if no size has it, or if all sizes start from the same stitches.
   claim if fails and request is :width(width) and not fails SizeError.needs_repeats {
     every repeats: Times { counts.uses_at(knitted.rows[0].worked, repeats) != width }
+  }
+
+  claim if fails SizeError.needs_repeats {
+    counts.uses_at(knitted.rows[0].worked, 1) == counts.uses_at(knitted.rows[0].worked, 2)
   }
 
   cast_on = counts.uses(knitted.rows[0].worked)
