@@ -23,6 +23,9 @@ printf 'Cast on 2 sts.\nRow 1 (RS): k2.\nRow 2 (WS): p2.\n' > expected
 expect_exit 0 "$PROGRAM" in
 diff expected out
 
+expect_exit 1 "$PROGRAM" in --width 3
+expect_text err "it's always 2 sts wide"
+
 expect_exit 2 "$PROGRAM" missing
 expect_text err 'no such file or folder'
 

@@ -1,0 +1,32 @@
+#!/bin/sh
+# Runs the built program, $PROGRAM, on charts that are far larger than anyone knits.
+set -eu
+
+# Prints the text this many times, with nothing between the copies.
+copies() { awk -v n="$1" -v text="$2" 'BEGIN { for (i = 0; i < n; i++) printf text }'; }
+
+heading='legend:\n. = k\n- = p\nchart:\n'
+
+# A million squares with no pattern to them.
+{
+  printf "$heading"
+  awk 'BEGIN {
+    for (row = 0; row < 1000; row++) {
+      for (column = 0; column < 1000; column++) printf (rand() < 0.5 ? "." : "-")
+      print ""
+    }
+  }'
+} > square
+"$PROGRAM" square > out
+test "$(grep -c '^Row ' out)" = 1000
+
+# One row of a million squares.
+{ printf "$heading"; copies 250000 '..--'; } > wide
+"$PROGRAM" wide > out
+printf 'Cast on 1000000 sts.\nRow 1 (RS): [p2, k2] 250000 times.\n' | diff - out
+
+# Many rows, at a width that couldn't be copied out. This rib is the same from both sides.
+{ printf "$heading"; copies 100000 '-|.-|.\n'; } > tall
+"$PROGRAM" tall --width 2000000000002 > out
+grep -qxF 'Row 1 (RS): k1, [p1, k1] 1000000000000 times, p1.' out
+test "$(tail -n 1 out)" = 'Row 100000 (WS): rep row 1.'
