@@ -19,3 +19,20 @@
 4. Shortened instructions, worked out in full, are exactly the charted row.
 5. A repeat never cuts through a wide symbol.
 6. I get exactly the width that I asked for, or I'm told that the chart can't make it.
+
+## Other rules that a user would notice
+- Every row works its frame the same number of times, and at least once.
+- A row needs at least one stitch. Rows needn't have the same number of squares.
+- A chart with no stitches in any frame has one size, and any other is refused.
+- If a row's frame uses no stitches, "to end" would mean nothing, so a size has to be given. If that
+  is row 1, the size has to be `--repeats`.
+- `first row: wrong side` is ignored in circular work.
+- The names of standard stitches and cables are read in any case, and written in their usual one.
+- One name has one pair of counts, on either side of the work, and each count is at most 65,535.
+- A stitch's name can't contain `( ) [ ] * ; ,` or look like a run, as `k2` does.
+- A line with a control character other than a tab is refused, since it might be printed.
+- Only the first mistake in a chart's text is reported, but every mismatch is.
+- The written repeat is the frame's shortest motif, and takes in any copies of it on either side.
+- Apart from the frame, no group of more than 256 stitches is looked for.
+- A row that's longer than 30 bytes, and worded like an earlier one, is written as "rep row N".
+- A row ends with its stitch count only if it changes the count.
