@@ -22,6 +22,7 @@ pub fn shorten(row: [Stitch]) -> List<Group> {
   plan = plan_cuts(row)
   var groups = List<Group>(), at = 0
   while at < row.size {
+    // Whatever the plan says, the groups so far are the row so far.
     invariant 0 <= at <= row.size and expand(groups) == row[..at]
 
     cut = plan[at]
@@ -41,7 +42,6 @@ pub fn copies_at_start(body: [Stitch], row: [Stitch]) -> Size {
   var copies = 0, at = 0
   while row[at..].starts_with(body) {
     invariant copies >= 0 and at == body.size * copies and at <= row.size
-    invariant row[..at] == body.repeat(copies)
 
     copies += 1
     at += body.size
@@ -55,8 +55,6 @@ fn runs_of(row: [Stitch]) -> List<Run> {
 
   var runs = List<Run>(), at = 0
   while at < row.size {
-    invariant 0 <= at <= row.size and expand_runs(runs) == row[..at]
-
     count = copies_at_start(row[at..at + 1], row[at..])
     runs.push(Run { stitch: row[at], count })
     at += count

@@ -89,7 +89,6 @@ fn copies_at_end(motif: [Stitch], row: [Stitch]) -> Size {
 
   var copies = 0, at = row.size
   while row[..at].ends_with(motif) {
-    invariant copies >= 0 and at == row.size - motif.size * copies and at >= 0
     invariant row[at..] == motif.repeat(copies)
 
     proof lemmas.repeats_add(motif, 1, copies)

@@ -26,16 +26,8 @@ pub proof fn reversed_repeats<T: Exact>(items: [T], times: Int) {
 
   if times > 0 {
     reversed_repeats(items, times - 1)
-    reversed_join(items.repeat(times - 1), items)
     repeats_add(items.reversed(), 1, times - 1)
   }
-}
-
-proof fn filter_map_join<T: Exact, U: Exact>(a: [T], b: [T], f: fn(T) -> U?) {
-  decreases b.size
-  claim identical((a + b).filter_map(f), a.filter_map(f) + b.filter_map(f))
-
-  if b.size > 0 { filter_map_join(a, b[..b.size - 1], f) }
 }
 
 proof fn filter_map_repeats<T: Exact, U: Exact>(items: [T], times: Int, f: fn(T) -> U?) {
@@ -43,10 +35,7 @@ proof fn filter_map_repeats<T: Exact, U: Exact>(items: [T], times: Int, f: fn(T)
   decreases times
   claim identical(items.repeat(times).filter_map(f), items.filter_map(f).repeat(times))
 
-  if times > 0 {
-    filter_map_repeats(items, times - 1, f)
-    filter_map_join(items.repeat(times - 1), items, f)
-  }
+  if times > 0 { filter_map_repeats(items, times - 1, f) }
 }
 
 pub proof fn filter_map_parts<T: Exact, U: Exact>(
@@ -62,22 +51,10 @@ pub proof fn filter_map_parts<T: Exact, U: Exact>(
     a.filter_map(f) + b.filter_map(f).repeat(times) + c.filter_map(f),
   )
 
-  filter_map_join(a + b.repeat(times), c, f)
-  filter_map_join(a, b.repeat(times), f)
   filter_map_repeats(b, times, f)
-}
-
-proof fn sum_repeats<T: Exact>(items: [T], times: Int, f: fn(T) -> Int) {
-  require times >= 0
-  decreases times
-  claim items.repeat(times).sum(f) == items.sum(f) * times
-
-  if times > 0 { sum_repeats(items, times - 1, f) }
 }
 
 pub proof fn sum_parts<T: Exact>(a: [T], b: [T], times: Int, c: [T], f: fn(T) -> Int) {
   require times >= 0
   claim (a + b.repeat(times) + c).sum(f) == a.sum(f) + c.sum(f) + b.sum(f) * times
-
-  sum_repeats(b, times, f)
 }

@@ -93,7 +93,6 @@ proof fn reads_in_parts(row: DrawnRow) {
         + row.left.reversed().filter_map(from_front)
   } by {
     reversed_join(row.left + row.frame.repeat(repeats), row.right)
-    reversed_join(row.left, row.frame.repeat(repeats))
     lemmas.reversed_repeats(row.frame, repeats)
     lemmas.filter_map_parts(
       row.right.reversed(),

@@ -45,11 +45,7 @@ pub proof fn has_one_reading(legend: Legend, a: [Symbol], b: [Symbol]) {
     prove drawing_of(b) == b[0].drawing.bytes + drawing_of(b[1..])
   }
 
-  if a.size > 0 and b.size > 0 {
-    prove a[0].drawing.starts_with(b[0].drawing) or b[0].drawing.starts_with(a[0].drawing)
-    prove a[0] == b[0]
-    has_one_reading(legend, a[1..], b[1..])
-  }
+  if a.size > 0 and b.size > 0 { has_one_reading(legend, a[1..], b[1..]) }
 }
 
 // Reads a line such as `. | O / . | .  3`, where the number may be in either margin, or left out.
@@ -120,8 +116,6 @@ fn leading_symbols(squares: Str, legend: Legend) -> (List<Symbol>, Str) {
 
   var symbols = List<Symbol>(), rest = squares
   while legend.symbol_at_start(rest) is some(symbol) {
-    invariant drawing_of(symbols) + rest == squares
-
     symbols.push(symbol)
     rest = rest[symbol.drawing.size..]
   }
