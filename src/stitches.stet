@@ -49,6 +49,14 @@ claim every front: Standard {
   }
 }
 
+// A stitch that has a knit side and a purl side, or yarn on one side, is never its own reverse.
+claim every front: Standard {
+  (front.reverse == front) == (front is :yo | :cast_on | :bind_off)
+}
+
+// Binding off is the only way to take a stitch off the needle and leave none in its place.
+claim every stitch: Standard { (stitch.makes == 0) == (stitch == :bind_off) }
+
 pub fn Standard.stitch(self) -> Stitch { Stitch { name: @written, uses: @uses, makes: @makes } }
 
 pub fn find_standard(name: Str) -> Standard? {
