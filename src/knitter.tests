@@ -1,28 +1,62 @@
 // A model for the tests, which calls none of the program's code. It draws charts, works out their
 // stitches square by square, and follows written instructions as a knitter would.
 
-pub table Square | drawing: Str | entry: Str                                 | front: Str | back: Str | uses: Int | makes: Int {
-  knit           | "."          | "k"                                        | "k"        | "p"       | 1         | 1
-  purl           | "•"          | "p"                                        | "p"        | "k"       | 1         | 1
-  twisted        | "Q"          | "k tbl"                                    | "k tbl"    | "p tbl"   | 1         | 1
-  over           | "O"          | "yo"                                       | "yo"       | "yo"      | 0         | 1
-  right          | "/"          | "k2tog"                                    | "k2tog"    | "p2tog"   | 2         | 1
-  left           | "\\"         | "ssk"                                      | "ssk"      | "ssp"     | 2         | 1
-  double         | "V"          | "kfb"                                      | "kfb"      | "pfb"     | 1         | 2
-  blank          | "#"          | "no stitch"                                | ""         | ""        | 0         | 0
-  cable          | "<<>>"       | "2/2 RC, wrong side C4P"                   | "2/2 RC"   | "C4P"     | 4         | 4
-  knot           | "(=)"        | "knot, uses 3, makes 2, wrong side p knot" | "knot"     | "p knot"  | 3         | 2
+pub table Square    | drawing: Str | entry: Str                                 | front: Str  | back: Str   | uses: Int | makes: Int {
+  knit              | "."          | "k"                                        | "k"         | "p"         | 1         | 1
+  purl              | "•"          | "p"                                        | "p"         | "k"         | 1         | 1
+  twisted           | "Q"          | "k tbl"                                    | "k tbl"     | "p tbl"     | 1         | 1
+  over              | "O"          | "yo"                                       | "yo"        | "yo"        | 0         | 1
+  right             | "/"          | "k2tog"                                    | "k2tog"     | "p2tog"     | 2         | 1
+  left              | "\\"         | "ssk"                                      | "ssk"       | "ssp"       | 2         | 1
+  double            | "V"          | "kfb"                                      | "kfb"       | "pfb"       | 1         | 2
+  blank             | "#"          | "no stitch"                                | ""          | ""          | 0         | 0
+  cable             | "<<>>"       | "2/2 RC, wrong side C4P"                   | "2/2 RC"    | "C4P"       | 4         | 4
+  knot              | "(=)"        | "knot, uses 3, makes 2, wrong side p knot" | "knot"      | "p knot"    | 3         | 2
+  twisted_purl      | "q"          | "p tbl"                                    | "p tbl"     | "k tbl"     | 1         | 1
+  slip              | "v"          | "sl wyib"                                  | "sl wyib"   | "sl wyif"   | 1         | 1
+  slip_front        | "y"          | "sl wyif"                                  | "sl wyif"   | "sl wyib"   | 1         | 1
+  bind_off          | "_"          | "BO"                                       | "BO"        | "BO"        | 1         | 0
+  cast_on           | "+"          | "CO"                                       | "CO"        | "CO"        | 0         | 1
+  make              | "M"          | "M1"                                       | "M1"        | "M1P"       | 0         | 1
+  make_purl         | "m"          | "M1P"                                      | "M1P"       | "M1"        | 0         | 1
+  make_left         | "L"          | "M1L"                                      | "M1L"       | "M1LP"      | 0         | 1
+  make_left_purl    | "l"          | "M1LP"                                     | "M1LP"      | "M1L"       | 0         | 1
+  make_right        | "R"          | "M1R"                                      | "M1R"       | "M1RP"      | 0         | 1
+  make_right_purl   | "r"          | "M1RP"                                     | "M1RP"      | "M1R"       | 0         | 1
+  double_purl       | "W"          | "pfb"                                      | "pfb"       | "kfb"       | 1         | 2
+  right_purl        | "%"          | "p2tog"                                    | "p2tog"     | "k2tog"     | 2         | 1
+  left_purl         | "&"          | "ssp"                                      | "ssp"       | "ssk"       | 2         | 1
+  twisted_pair      | "T"          | "k2tog tbl"                                | "k2tog tbl" | "p2tog tbl" | 2         | 1
+  twisted_pair_purl | "t"          | "p2tog tbl"                                | "p2tog tbl" | "k2tog tbl" | 2         | 1
+  right_three       | "K"          | "k3tog"                                    | "k3tog"     | "p3tog"     | 3         | 1
+  right_three_purl  | "P"          | "p3tog"                                    | "p3tog"     | "k3tog"     | 3         | 1
+  left_three        | "S"          | "sssk"                                     | "sssk"      | "sssp"      | 3         | 1
+  left_three_purl   | "s"          | "sssp"                                     | "sssp"      | "sssk"      | 3         | 1
+  centered          | "A"          | "s2kp"                                     | "s2kp"      | "s2pp"      | 3         | 1
+  centered_purl     | "a"          | "s2pp"                                     | "s2pp"      | "s2kp"      | 3         | 1
+  passed_over       | "^"          | "sk2p, wrong side sp2p"                    | "sk2p"      | "sp2p"      | 3         | 1
 }
 
 pub type Few = Int where 1 <= it <= 5
-type Motif = List<Square> where it.size <= 5
+
+// Knits, purls and placeholders are common, so that runs meet and motifs spill out of the frame.
+type Pick = knit | purl | blank | other(Square)
+
+table square_for(pick: Pick) -> Square {
+  :knit          => :knit
+  :purl          => :purl
+  :blank         => :blank
+  :other(square) => square
+}
+
+type Motif = List<Pick> where it.size <= 5
 type RowSketches = List<RowSketch> where 2 <= it.size <= 5
 
 data RowSketch { left_share: u8, left: Motif, frame: Motif, right: Motif }
 
 pub data Sketch {
   edge_width: Int where 0 <= it <= 12,
-  frame_width: Int where 1 <= it <= 16,
+  frame_width: Int where 0 <= it <= 16,
   rows: RowSketches,
   starts_on_wrong_side: Bool,
 }
@@ -34,11 +68,15 @@ pub fn draw(sketch: Sketch) -> List<Row> {
   var rows = List<Row>(), edge_width = Int(sketch.edge_width), frame_width = Int(sketch.frame_width)
   for plan in sketch.rows {
     left_width = plan.left_share % (edge_width + 1)
-    row = Row {
+    var row = Row {
       left: fill(plan.left, left_width),
       frame: fill(plan.frame, frame_width),
       right: fill(plan.right, edge_width - left_width),
     }
+
+    // Once stitches are bound off, a frame still needs a square, and a row still needs a stitch.
+    if row.frame.is_empty() { row.frame.push(Square.blank) }
+    if not has_stitch(row.left + row.frame + row.right) { row.left.push(Square.cast_on) }
 
     edge_width = (row.left + row.right).sum(square => square.makes)
     frame_width = row.frame.sum(square => square.makes)
@@ -48,10 +86,12 @@ pub fn draw(sketch: Sketch) -> List<Row> {
   rows
 }
 
+pub fn has_stitch(squares: [Square]) -> Bool { squares.any(square => square != :blank) }
+
 // Draws up to four copies of the motif, as far as they fit, and then knits the stitches left over.
-fn fill(motif: [Square], width: Int) -> List<Square> {
+fn fill(motif: [Pick], width: Int) -> List<Square> {
   var squares = List<Square>(), left = width
-  for square in motif.repeat(4) {
+  for square in motif.map(square_for).repeat(4) {
     if square.uses > left { break }
     squares.push(square)
     left -= square.uses
@@ -180,7 +220,14 @@ fn work_until(edit worked: List<Text>, body: [Text], on_needle: Int, end: Str) {
     else => panic("can't work to {end}")
   }
 
-  while on_needle - used(worked) > last { worked.extend(body) }
+  step = used(body)
+  if step == 0 { panic("{body} never gets to {end}") }
+
+  var left = on_needle - used(worked)
+  while left > last {
+    worked.extend(body)
+    left -= step
+  }
 }
 
 // Works a step such as "[k1, yo] twice", "(ssk) 3 times", "k3 tbl" or "yo".
@@ -192,8 +239,10 @@ fn work_step(step: Str) -> List<Text> {
   }
 
   (word, _) = step.cut(' ')
-  if word[0] is 'k' | 'p' and word[1..].to_int() is some(count) {
-    return List.filled(count, word[..1] + step[word.size..])
+  for verb in ["k", "p", "sl", "BO", "CO"] {
+    if word.strip_prefix(verb)?.to_int() is some(count) {
+      return List.filled(count, verb + step[word.size..])
+    }
   }
 
   ["{step}"]

@@ -1,6 +1,6 @@
 // These tests run the real main on a simulated machine.
 import server/scenarios { CommandResult, run_command, start_command }
-import ./knitter { Square, Sketch }
+import ./knitter { Row, Square, Sketch }
 
 const lace = """
   title: Little lace
@@ -159,21 +159,52 @@ test "a size that the chart can't make is refused" with scenarios {
   })
 }
 
-// Checks the printed words, which the proofs stop short of.
-test "a knitter who follows the instructions makes the chart" (
-  sketch: Sketch,
-  is_circular: Bool,
-  repeats: knitter.Few,
-) {
-  rows = knitter.draw(sketch)
-  text = knitter.chart_text(rows, sketch.starts_on_wrong_side)
-  method: Method = if is_circular { :circular } else { :flat }
-  charted = knitter.charted_stitches(rows, repeats, is_circular, sketch.starts_on_wrong_side)
+// Has the model knitter follow the printed words, which the proofs stop short of. Each way to ask
+// for a size has to make the chart, or else be refused for the reason that NOTES.md gives.
+fn check_knitting(rows: [Row], repeats: Times, method: Method, starts_on_wrong_side: Bool) {
+  text = knitter.chart_text(rows, starts_on_wrong_side)
+  has_frame = rows.any(row => knitter.has_stitch(row.frame))
+  size: Times = if has_frame { repeats } else { 1 }
+  charted = knitter.charted_stitches(rows, size, method == :circular, starts_on_wrong_side)
   width = knitter.used(charted[0])
 
-  expect knitter.knit(write_out(text, method, :width(width)), width) == charted
-  expect knitter.knit(write_out(text, method, :repeats(repeats)), width) == charted
-  expect knitter.knit(write_out(text, method, none), width) == charted
+  expect knitter.knit(write_out(text, method, :repeats(size)), width) == charted
+  if not has_frame {
+    expect write_out(text, method, :repeats(repeats + 1)) fails :no_frame(_)
+  }
+
+  if has_frame and rows[0].frame.all(square => square.uses == 0) {
+    expect write_out(text, method, :width(max(width, 1))) fails :needs_repeats
+  } else if width > 0 {
+    expect knitter.knit(write_out(text, method, :width(width)), width) == charted
+  }
+
+  if rows.any(row => knitter.has_stitch(row.frame) and row.frame.all(square => square.uses == 0)) {
+    expect write_out(text, method, none) fails :needs_size(_)
+  } else {
+    expect knitter.knit(write_out(text, method, none), width) == charted
+  }
+}
+
+test "a knitter who follows the instructions makes the chart" (
+  sketch: Sketch,
+  method: Method,
+  repeats: knitter.Few,
+) {
+  check_knitting(knitter.draw(sketch), repeats, method, sketch.starts_on_wrong_side)
+}
+
+// Generated charts may miss a stitch, so each is tried alone, in a run, in a group and as the
+// repeat.
+test "a knitter can work every stitch from either side" {
+  square = each(Square.all)
+  row = Row {
+    left: [square, :knit, square, square, :knit],
+    frame: each([square].repeat(1), [square, :knit]),
+    right: [Square.purl, square].repeat(3),
+  }
+
+  check_knitting([row], each(1, 3), :flat, starts_on_wrong_side: each(false, true))
 }
 
 test "a stitch too many in any row is caught" (sketch: Sketch, place: u8, is_in_frame: Bool) {
