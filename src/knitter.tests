@@ -50,7 +50,7 @@ table square_for(pick: Pick) -> Square {
 }
 
 type Motif = List<Pick> where it.size <= 5
-type RowSketches = List<RowSketch> where 2 <= it.size <= 5
+type RowSketches = List<RowSketch> where 1 <= it.size <= 5
 
 data RowSketch { left_share: u8, left: Motif, frame: Motif, right: Motif }
 
@@ -58,15 +58,19 @@ pub data Sketch {
   edge_width: Int where 0 <= it <= 12,
   frame_width: Int where 0 <= it <= 16,
   rows: RowSketches,
+  height: Int where 1 <= it <= 24,  // The rows' sketches are used over and over.
+  is_framed: Bool,
   starts_on_wrong_side: Bool,
 }
 
+// A row whose frame is empty is drawn without one.
 pub data Row { left: List<Square>, frame: List<Square>, right: List<Square> }
 
 // Draws rows that each use what the last one left, with a frame that may step sideways.
 pub fn draw(sketch: Sketch) -> List<Row> {
   var rows = List<Row>(), edge_width = Int(sketch.edge_width), frame_width = Int(sketch.frame_width)
-  for plan in sketch.rows {
+  for index in 0..sketch.height {
+    plan = sketch.rows[index % sketch.rows.size]
     left_width = plan.left_share % (edge_width + 1)
     var row = Row {
       left: fill(plan.left, left_width),
@@ -83,7 +87,11 @@ pub fn draw(sketch: Sketch) -> List<Row> {
     rows.push(row)
   }
 
-  rows
+  if sketch.is_framed { rows } else { rows.map(without_frame) }
+}
+
+pub fn without_frame(row: Row) -> Row {
+  Row { left: row.left + row.frame + row.right, frame: [], right: [] }
 }
 
 pub fn has_stitch(squares: [Square]) -> Bool { squares.any(square => square != :blank) }
@@ -104,32 +112,39 @@ pub fn chart_text(rows: [Row], starts_on_wrong_side: Bool) -> Text {
   var text = if starts_on_wrong_side { "first row: wrong side\nlegend:\n" } else { "legend:\n" }
   for square in Square.all { text += "{square.drawing} = {square.entry}\n" }
   text += "chart:\n"
-  for index, row in reverse rows {
-    text += "{drawn(row.left)} | {drawn(row.frame)} | {drawn(row.right)} {index + 1}\n"
-  }
+  for index, row in reverse rows { text += "{row_line(row, index + 1)}\n" }
 
   text
 }
 
+pub fn row_line(row: Row, number: Int) -> Text {
+  frame = if row.frame.is_empty() { "" } else { "| {drawn(row.frame)} |" }
+  "{drawn(row.left)} {frame} {drawn(row.right)} {number}"
+}
+
 fn drawn(squares: [Square]) -> Text { squares.map(square => square.drawing).join(" ") }
 
-// The names of each row's stitches, in the order that they have to be worked.
+// A row's label, such as "Row 2 (WS)", and the names of its stitches in the order they're worked.
+pub data KnittedRow { label: Text, stitches: List<Text> }
+
 pub fn charted_stitches(
   rows: [Row],
   repeats: Int,
   is_circular: Bool,
   starts_on_wrong_side: Bool,
-) -> List<List<Text>> {
-  var fabric = List<List<Text>>(), is_turned = starts_on_wrong_side and not is_circular
-  for row in rows {
+) -> List<KnittedRow> {
+  var fabric = List<KnittedRow>(), is_turned = starts_on_wrong_side and not is_circular
+  for index, row in rows {
     squares = (row.left + row.frame.repeat(repeats) + row.right).filter(square => square != :blank)
-    fabric.push(
-      if is_turned {
+    side = if is_turned { "WS" } else { "RS" }
+    fabric.push(KnittedRow {
+      label: if is_circular { "Rnd {index + 1}" } else { "Row {index + 1} ({side})" },
+      stitches: if is_turned {
         squares.map(square => "{square.back}")
       } else {
         squares.reversed().map(square => "{square.front}")
-      }
-    )
+      },
+    })
 
     if not is_circular { is_turned = not is_turned }
   }
@@ -146,11 +161,11 @@ pub fn used(names: [Text]) -> Int { names.sum(name => square_named(name).uses) }
 
 // Casts on, and returns the stitches that each row has the knitter work. It panics if a row doesn't
 // use up the stitches on the needle, or if a count in the instructions is wrong.
-pub fn knit(page: Str, cast_on: Int) -> List<List<Text>> {
-  var fabric = List<List<Text>>(), texts = List<Text>(), on_needle = cast_on
+pub fn knit(page: Str, cast_on: Int) -> List<KnittedRow> {
+  var fabric = List<KnittedRow>(), texts = List<Text>(), on_needle = cast_on
   for line in page.lines() {
     if line.strip_prefix("Cast on ") is some(count) { check_count(count, on_needle) }
-    (_, some(rest)) = line.cut_text(": ") else continue
+    (label, some(rest)) = line.cut_text(": ") else continue
     (written, note) = rest.cut('.')
     text = match written.words().list() {
       ["rep", "row" | "round", earlier] => copy texts[number(earlier) - 1]
@@ -169,7 +184,7 @@ pub fn knit(page: Str, cast_on: Int) -> List<List<Text>> {
 
     on_needle = made
     texts.push(text)
-    fabric.push(worked)
+    fabric.push(KnittedRow { label, stitches: worked })
   }
 
   fabric

@@ -166,7 +166,7 @@ fn check_knitting(rows: [Row], repeats: Times, method: Method, starts_on_wrong_s
   has_frame = rows.any(row => knitter.has_stitch(row.frame))
   size: Times = if has_frame { repeats } else { 1 }
   charted = knitter.charted_stitches(rows, size, method == :circular, starts_on_wrong_side)
-  width = knitter.used(charted[0])
+  width = knitter.used(charted[0].stitches)
 
   expect knitter.knit(write_out(text, method, :repeats(size)), width) == charted
   if not has_frame {
@@ -207,8 +207,19 @@ test "a knitter can work every stitch from either side" {
   check_knitting([row], each(1, 3), :flat, starts_on_wrong_side: each(false, true))
 }
 
+// Each row comes round again, so the later ones refer to rows of one, two and three digits.
+test "a knitter can follow a tall chart" {
+  rows = List.filled_by(120, index => Row {
+    left: List.filled(index, Square.slip) + List.filled(120 - index, Square.purl),
+    frame: [:over, :right, :cable],
+    right: [:knit],
+  })
+
+  check_knitting(rows + rows, 2, each(Method.all), starts_on_wrong_side: false)
+}
+
 test "a stitch too many in any row is caught" (sketch: Sketch, place: u8, is_in_frame: Bool) {
-  var rows = knitter.draw(sketch)
+  var rows = knitter.draw(Sketch { ..sketch, height: max(sketch.height, 2) })
   index = 1 + place % (rows.size - 1)
   if is_in_frame { rows[index].frame.push(Square.knit) } else { rows[index].left.push(Square.knit) }
 
