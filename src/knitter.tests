@@ -159,12 +159,12 @@ fn square_named(name: Str) -> Square {
 
 pub fn used(names: [Text]) -> Int { names.sum(name => square_named(name).uses) }
 
-// Casts on, and returns the stitches that each row has the knitter work. It panics if a row doesn't
-// use up the stitches on the needle, or if a count in the instructions is wrong.
-pub fn knit(page: Str, cast_on: Int) -> List<KnittedRow> {
-  var fabric = List<KnittedRow>(), texts = List<Text>(), on_needle = cast_on
+// Casts on what the page says, and returns the stitches that each row has the knitter work. On a
+// page for every size, `size` chooses one, and 1 is the smallest. It panics if a row doesn't use up
+// the stitches on the needle, or if a count in the instructions is wrong.
+pub fn knit(page: Str, size: Int? = none) -> List<KnittedRow> {
+  var fabric = List<KnittedRow>(), texts = List<Text>(), on_needle = cast_on(page.lines()[0], size)
   for line in page.lines() {
-    if line.strip_prefix("Cast on ") is some(count) { check_count(count, on_needle) }
     (label, some(rest)) = line.cut_text(": ") else continue
     (written, note) = rest.cut('.')
     text = match written.words().list() {
@@ -177,7 +177,7 @@ pub fn knit(page: Str, cast_on: Int) -> List<KnittedRow> {
 
     made = worked.sum(name => square_named(name).makes)
     if note?.strip_prefix(" (") is some(count) {
-      check_count(count, made)
+      if count_at(count.trim_suffix(")"), size) != made { panic("{line} makes {made} stitches") }
     } else if made != on_needle {
       panic("{line} doesn't say that the count changes")
     }
@@ -190,17 +190,28 @@ pub fn knit(page: Str, cast_on: Int) -> List<KnittedRow> {
   fabric
 }
 
-fn check_count(text: Str, count: Int) {
-  is_right = match text.words().map(word => word.trim_chars(ascii_set(".)"))) {
-    ["a", "multiple", "of", step, _, "plus", edges, ..] =>
-      (count - number(edges)) % number(step) == 0
-    ["a", "multiple", "of", step, ..] => count % number(step) == 0
-    [least, _, "or", "more"] => count >= number(least)
-    [exact, "st" | "sts"] => count == number(exact)
-    else => false
+// A multiple comes with its three smallest widths, since it doesn't say where they start.
+fn cast_on(line: Str, size: Int?) -> Int {
+  text = line.strip_prefix("Cast on ")?.strip_suffix(".") else panic("can't cast on from {line}")
+  (count, examples) = text.cut_text(" (")
+  if count.starts_with("a multiple") or examples is not none {
+    widths = [1, 2, 3].map(smallest => "{count_at(count, smallest)}").join(", ")
+    if examples != "{widths}, ...)" { panic("{line} should list {widths}") }
   }
 
-  if not is_right { panic("{count} isn't {text}") }
+  count_at(count, size)
+}
+
+// The one number that a count stands for at this size.
+fn count_at(text: Str, size: Int?) -> Int {
+  match (text.words().list(), size) {
+    (["a", "multiple", "of", step, "sts", "plus", edges], some(nth)) =>
+      number(step) * nth + number(edges)
+    (["a", "multiple", "of", step, "sts"], some(nth)) => number(step) * nth
+    ([least, "st" | "sts", "or", "more"], some(nth)) => number(least) + nth - 1
+    ([exact, "st" | "sts"], _) => number(exact)
+    else => panic("can't count {text}")
+  }
 }
 
 fn number(digits: Str) -> Int { digits.to_int() else panic("not a number: {digits}") }

@@ -168,7 +168,7 @@ fn check_knitting(rows: [Row], repeats: Times, method: Method, starts_on_wrong_s
   charted = knitter.charted_stitches(rows, size, method == :circular, starts_on_wrong_side)
   width = knitter.used(charted[0].stitches)
 
-  expect knitter.knit(write_out(text, method, :repeats(size)), width) == charted
+  expect knitter.knit(write_out(text, method, :repeats(size))) == charted
   if not has_frame {
     expect write_out(text, method, :repeats(repeats + 1)) fails :no_frame(_)
   }
@@ -176,13 +176,19 @@ fn check_knitting(rows: [Row], repeats: Times, method: Method, starts_on_wrong_s
   if has_frame and rows[0].frame.all(square => square.uses == 0) {
     expect write_out(text, method, :width(max(width, 1))) fails :needs_repeats
   } else if width > 0 {
-    expect knitter.knit(write_out(text, method, :width(width)), width) == charted
+    expect knitter.knit(write_out(text, method, :width(width))) == charted
   }
 
   if rows.any(row => knitter.has_stitch(row.frame) and row.frame.all(square => square.uses == 0)) {
     expect write_out(text, method, none) fails :needs_size(_)
   } else {
-    expect knitter.knit(write_out(text, method, none), width) == charted
+    // A count that's right at two sizes has the right step and the right edges.
+    page = write_out(text, method, none)
+    expect knitter.knit(page, if has_frame { size } else { none }) == charted
+    if has_frame {
+      expect knitter.knit(page, size + 1)
+        == knitter.charted_stitches(rows, size + 1, method == :circular, starts_on_wrong_side)
+    }
   }
 }
 
