@@ -213,6 +213,32 @@ test "a knitter can work every stitch from either side" {
   check_knitting([row], each(1, 3), :flat, starts_on_wrong_side: each(false, true))
 }
 
+test "a width that's refused comes with the nearest that can be knitted" (
+  sketch: Sketch,
+  asked: u8,
+) {
+  rows = knitter.draw(sketch)
+  edges = (rows[0].left + rows[0].right).sum(square => square.uses)
+  step = rows[0].frame.sum(square => square.uses)
+  if step == 0 { return }
+
+  width: Width = Int(asked) + 1
+  widths = List.filled_by(width + 1, index => edges + step * (index + 1))
+  page = write_out(knitter.chart_text(rows, false), :flat, :width(width)) catch SizeError(error) {
+    above = widths.first_where(other => other > width) else panic("too few widths")
+    advice = match widths.last_where(other => other < width) {
+      some(below) => "the nearest widths are {below} and {above}"
+      none => "the smallest width is {above}"
+    }
+
+    expect not widths.has(width)
+    expect reports.size_error("f", error).ends_with(", so it can't be {width} wide: {advice}")
+    return
+  }
+
+  expect widths.has(width) and knitter.used(knitter.knit(page)[0].stitches) == width
+}
+
 // Each row comes round again, so the later ones refer to rows of one, two and three digits.
 test "a knitter can follow a tall chart" {
   rows = List.filled_by(120, index => Row {
