@@ -25,6 +25,18 @@ pub spec fn follows(previous: WorkedRow, row: WorkedRow) -> Bool {
   every repeats: Times { uses_at(row, repeats) == makes_at(previous, repeats) }
 }
 
+pub spec fn is_use_of(count: Count, row: WorkedRow) -> Bool {
+  every repeats: Times {
+    uses_at(row, repeats) == count.edges + count.per_repeat * repeats
+  }
+}
+
+pub spec fn is_yield_of(count: Count, row: WorkedRow) -> Bool {
+  every repeats: Times {
+    makes_at(row, repeats) == count.edges + count.per_repeat * repeats
+  }
+}
+
 pub fn used_by(stitches: [Stitch]) -> Int { stitches.sum(stitch => Int(stitch.uses)) }
 
 fn made_by(stitches: [Stitch]) -> Int { stitches.sum(stitch => Int(stitch.makes)) }

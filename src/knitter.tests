@@ -90,7 +90,7 @@ pub fn draw(sketch: Sketch) -> List<Row> {
   if sketch.is_framed { rows } else { rows.map(without_frame) }
 }
 
-pub fn without_frame(row: Row) -> Row {
+fn without_frame(row: Row) -> Row {
   Row { left: row.left + row.frame + row.right, frame: [], right: [] }
 }
 
@@ -117,7 +117,7 @@ pub fn chart_text(rows: [Row], starts_on_wrong_side: Bool) -> Text {
   text
 }
 
-pub fn row_line(row: Row, number: Int) -> Text {
+fn row_line(row: Row, number: Int) -> Text {
   frame = if row.frame.is_empty() { "" } else { "| {drawn(row.frame)} |" }
   "{drawn(row.left)} {frame} {drawn(row.right)} {number}"
 }
@@ -150,6 +150,37 @@ pub fn charted_stitches(
   }
 
   fabric
+}
+
+// What a knitter has to be told about each row that doesn't use what the last one left.
+pub fn complaints(rows: [Row], last_line: Int, word: Str) -> List<Text> {
+  var found = List<Text>()
+  for index in 1..rows.size {
+    (row, below) = (rows[index], rows[index - 1])
+    uses = [row.frame, row.left + row.right].map(part => part.sum(square => square.uses))
+    leaves = [below.frame, below.left + below.right].map(part => part.sum(square => square.makes))
+    if uses == leaves { continue }
+
+    counts = [uses, leaves].map(count => {
+      if uses[0] + leaves[0] == 0 {
+        sts(count[1])
+      } else {
+        "{sts(count[0])} in the frame and {count[1]} outside it"
+      }
+    })
+
+    found.push(
+      "f:{last_line - index}: {word} {index + 1} uses {counts[0]}, "
+        + "but {word} {index} leaves {counts[1]}\n"
+        + "  {row_line(row, index + 1)}\n  {row_line(below, index)}"
+    )
+  }
+
+  found
+}
+
+fn sts(count: Int) -> Text {
+  if count == 1 { "1 st" } else { "{count} sts" }
 }
 
 fn square_named(name: Str) -> Square {

@@ -264,6 +264,30 @@ test "a stitch too many in any row is caught" (sketch: Sketch, place: u8, is_in_
   panic("the chart was accepted")
 }
 
+data Slip { place: u8, square: Square, is_in_frame: Bool }
+
+test "a chart with stray squares is refused with each row's own counts and lines" (
+  sketch: Sketch,
+  slips: List<Slip>,
+  method: Method,
+) {
+  var rows = knitter.draw(sketch)
+  for slip in slips {
+    edit row = rows[slip.place % rows.size]
+    if slip.is_in_frame { row.frame.push(slip.square) } else { row.right.push(slip.square) }
+  }
+
+  text = knitter.chart_text(rows, sketch.starts_on_wrong_side)
+  expected =
+    knitter.complaints(rows, text.lines().size, if method == :flat { "row" } else { "round" })
+  _ = write_out(text, method, :repeats(1)) catch PatternError(error) {
+    expect reports.pattern_error("f", method, error) == expected.join("\n")
+    return
+  }
+
+  expect expected.is_empty()
+}
+
 test "a mismatch is shown with both rows, and nothing is written" with scenarios {
   with_tool(() => {
     expect run_command("", input: lace.replace("/ O", "/ x")) == refused("""

@@ -38,8 +38,42 @@ pub proof fn only_flat_work_is_turned(index: Size, next: Size, first_side: Side)
 // `row` is the chart's row at `index`, read from the side that faces the knitter.
 pub spec fn is_reading_of(row: PatternRow, charted: Chart, index: Size, method: Method) -> Bool {
   index < charted.rows.size
+    and row.source == charted.rows[index].source
     and row.side == side_of(index, method, charted.first_side)
     and reading.shows(row.worked, charted.rows[index].drawn, row.side)
+}
+
+// The chart's row at `index` is worked from the wrong side, and has a stitch that can't be.
+pub spec fn is_irreversible(charted: Chart, index: Int, method: Method) -> Bool {
+  if not 0 <= index < charted.rows.size { return false }
+
+  drawn = charted.rows[index].drawn
+  side_of(index, method, charted.first_side) == :wrong
+    and (drawn.left + drawn.frame + drawn.right).any(symbol => symbol.meaning is :stitch(_, none))
+}
+
+// The mismatch names a row that doesn't fit. Its lines are those of that row and the one before,
+// and its counts are what they use and leave at every size.
+pub spec fn is_mismatch_in(mismatch: Mismatch, rows: [PatternRow]) -> Bool {
+  if not 2 <= mismatch.number <= rows.size { return false }
+
+  previous = rows[mismatch.number - 2]
+  row = rows[mismatch.number - 1]
+  not counts.follows(previous.worked, row.worked)
+    and mismatch.source == row.source
+    and mismatch.previous == previous.source
+    and counts.is_use_of(mismatch.used, row.worked)
+    and counts.is_yield_of(mismatch.left, previous.worked)
+}
+
+// Every row that doesn't fit is listed once, from the bottom up, and no other row is.
+pub spec fn lists_mismatches(found: [Mismatch], rows: [PatternRow]) -> Bool {
+  (every mismatch in found { is_mismatch_in(mismatch, rows) })
+    and (every i in 1..found.size { found[i - 1].number < found[i].number })
+    and every i in 1..rows.size {
+      counts.follows(rows[i - 1].worked, rows[i].worked)
+        or any mismatch in found { mismatch.number == i + 1 }
+    }
 }
 
 pub fn follow(charted: Chart, method: Method) -> Pattern {
@@ -57,6 +91,16 @@ pub fn follow(charted: Chart, method: Method) -> Pattern {
       == every i in 1..readings.size { counts.follows(readings[i - 1].worked, readings[i].worked) }
   }
 
+  claim if fails PatternError.mismatches(found) {
+    not found.is_empty()
+      and read_rows(charted, method) returns readings
+      and lists_mismatches(found, readings)
+  }
+
+  claim if fails PatternError.irreversible(number, line, _) {
+    is_irreversible(charted, number - 1, method) and line == charted.rows[number - 1].source
+  }
+
   rows = read_rows(charted, method)
   mismatches = find_mismatches(rows)
   if not mismatches.is_empty() { fail PatternError.mismatches(mismatches) }
@@ -67,6 +111,17 @@ fn read_rows(charted: Chart, method: Method) -> List<PatternRow> {
   claim if succeeds { result.size == charted.rows.size }
   claim if succeeds {
     every i, row in result { is_reading_of(row, charted, i, method) }
+  }
+
+  // A row can always be read, unless it has a stitch with no wrong-side form on the wrong side.
+  claim if fails {
+    fails PatternError.irreversible(number, line, _)
+      and is_irreversible(charted, number - 1, method)
+      and line == charted.rows[number - 1].source
+  }
+
+  claim if succeeds {
+    every i in 0..charted.rows.size { not is_irreversible(charted, i, method) }
   }
 
   var rows = List<PatternRow>()
@@ -83,19 +138,20 @@ fn read_rows(charted: Chart, method: Method) -> List<PatternRow> {
 }
 
 fn find_mismatches(rows: [PatternRow]) -> List<Mismatch> {
-  // Every row that doesn't fit is listed, and no other.
-  claim every i in 1..rows.size {
-    counts.follows(rows[i - 1].worked, rows[i].worked)
-      or any mismatch in result { mismatch.number == i + 1 }
-  }
-
-  claim every mismatch in result {
-    2 <= mismatch.number <= rows.size
-      and not counts.follows(rows[mismatch.number - 2].worked, rows[mismatch.number - 1].worked)
-  }
+  claim lists_mismatches(result, rows)
 
   var mismatches = List<Mismatch>()
   for index in 1..rows.size {
+    invariant every mismatch in mismatches {
+      mismatch.number <= index and is_mismatch_in(mismatch, rows)
+    }
+
+    invariant every i in 1..mismatches.size { mismatches[i - 1].number < mismatches[i].number }
+    invariant every i in 1..index {
+      counts.follows(rows[i - 1].worked, rows[i].worked)
+        or any mismatch in mismatches { mismatch.number == i + 1 }
+    }
+
     previous = rows[index - 1]
     row = rows[index]
     if counts.can_follow(previous.worked, row.worked) { continue }
