@@ -48,8 +48,45 @@ pub proof fn has_one_reading(legend: Legend, a: [Symbol], b: [Symbol]) {
   if a.size > 0 and b.size > 0 { has_one_reading(legend, a[1..], b[1..]) }
 }
 
+// A line's squares and bars, which are all of it but its spaces and its row numbers.
+pub spec fn squares_of(line: Str) -> [u8] {
+  line.char_list().filter(c => not c.is_space() and not c.is_digit()).flat_map(c => "{c}".bytes)
+}
+
+// Every square is in one of the row's symbols, and each bar stands between two whole ones.
+pub spec fn DrawnRow.is_drawn_as(self, squares: [u8]) -> Bool {
+  if @frame.is_empty() {
+    squares == drawing_of(@left) and @right.is_empty()
+  } else {
+    squares == drawing_of(@left) + "|" + drawing_of(@frame) + "|" + drawing_of(@right)
+  }
+}
+
+pub spec fn DrawnRow.is_from(self, legend: Legend) -> Bool {
+  every symbol in @left + @frame + @right { legend.symbols.has(symbol) }
+}
+
+pub spec fn DrawnRow.has_stitch(self) -> Bool {
+  any symbol in @left + @frame + @right { symbol.meaning is not :placeholder }
+}
+
 // Reads a line such as `. | O / . | .  3`, where the number may be in either margin, or left out.
 pub fn parse(line: Str, number: Int, legend: Legend) -> DrawnRow {
+  claim if succeeds {
+    result.is_drawn_as(squares_of(line)) and result.is_from(legend) and result.has_stitch()
+  }
+
+  check_numbers(line, number)
+  row = divide(squares_in(line), legend)
+  if (row.left + row.frame + row.right).all(symbol => symbol.meaning is :placeholder) {
+    fail RowError.no_stitches
+  }
+
+  row
+}
+
+// The only digits in a line are the row's own number, in its margins.
+fn check_numbers(line: Str, number: Int) {
   (left_margin, rest) = unicode.split_prefix_where(unicode.trim(line), c => c.is_digit())
   (squares, right_margin) = unicode.split_suffix_where(rest, c => c.is_digit())
   for margin in [left_margin, right_margin] {
@@ -58,28 +95,24 @@ pub fn parse(line: Str, number: Int, legend: Legend) -> DrawnRow {
     }
   }
 
-  row = divide(unicode.words(squares).join(""), legend)
-  if (row.left + row.frame + row.right).all(symbol => symbol.meaning is :placeholder) {
-    fail RowError.no_stitches
+  if squares.bytes.first_where(byte => byte.is_digit()) is some(digit) {
+    fail RowError.unknown_symbol("{Char(digit)}")
+  }
+}
+
+fn squares_in(line: Str) -> Text {
+  claim result == squares_of(line)
+
+  var squares = ""
+  for c in line.chars {
+    if not c.is_space() and not c.is_digit() { squares.push_char(c) }
   }
 
-  row
+  squares
 }
 
 fn divide(squares: Str, legend: Legend) -> DrawnRow {
-  // Every square is in one of the legend's symbols, and each bar stands between two whole ones.
-  claim if succeeds {
-    if result.frame.is_empty() {
-      squares == drawing_of(result.left) and result.right.is_empty()
-    } else {
-      squares
-        == drawing_of(result.left) + "|" + drawing_of(result.frame) + "|" + drawing_of(result.right)
-    }
-  }
-
-  claim if succeeds {
-    every symbol in result.left + result.frame + result.right { legend.symbols.has(symbol) }
-  }
+  claim if succeeds { result.is_drawn_as(squares) and result.is_from(legend) }
 
   (left, some(rest)) = squares.cut('|') else return DrawnRow { left: symbols_in(squares, legend) }
   (frame, some(right)) = rest.cut('|') else fail RowError.bad_frame

@@ -31,7 +31,7 @@ test "a frame has two sides" {
 test "squares that aren't a symbol are named" {
   expect parts_of(each(". é .", "é | . |", "| é |", "| . | é")) fails :unknown_symbol("é")
   expect parts_of(each(". <<> .", "<< | . |", "| . | <<")) fails :unfinished_symbol("<<>>")
-  expect parts_of(". 3 .") fails :unknown_symbol("3")
+  expect parts_of(each(". 3 .", "3 3 .", ". 3 3", "<<3>>", ". |3 .|")) fails :unknown_symbol("3")
 }
 
 test "a row needs a stitch" {
