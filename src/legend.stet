@@ -14,6 +14,8 @@ pub type Legend { pub readonly symbols: List<Symbol> = [] }
     not a.drawing.is_empty()
       and every j, b in @symbols { i == j or not a.drawing.starts_with(b.drawing) }
   }
+  // Every bar in a row is a side of its frame.
+  claim every symbol in @symbols { not symbol.drawing.has('|') }
 
 pub type LegendError =
   | bad_entry

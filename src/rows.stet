@@ -48,6 +48,34 @@ pub proof fn has_one_reading(legend: Legend, a: [Symbol], b: [Symbol]) {
   if a.size > 0 and b.size > 0 { has_one_reading(legend, a[1..], b[1..]) }
 }
 
+spec fn is_reading(symbols: [Symbol], squares: [u8], legend: Legend) -> Bool {
+  drawing_of(symbols) == squares and every symbol in symbols { legend.symbols.has(symbol) }
+}
+
+// If squares have a reading, then taking symbols from their start can only stop at their end.
+proof fn reads_to_end(legend: Legend, taken: [Symbol], rest: [u8], meant: [Symbol]) {
+  require every symbol in taken { legend.symbols.has(symbol) }
+  require every symbol in legend.symbols { not rest.starts_with(symbol.drawing) }
+  decreases taken.size
+  claim if is_reading(meant, drawing_of(taken) + rest, legend) { taken == meant and rest.size == 0 }
+
+  if taken.size > 0 {
+    prove drawing_of(taken) == taken[0].drawing.bytes + drawing_of(taken[1..])
+  }
+
+  if meant.size > 0 {
+    prove drawing_of(meant) == meant[0].drawing.bytes + drawing_of(meant[1..])
+  }
+
+  if taken.size > 0 and meant.size > 0 { reads_to_end(legend, taken[1..], rest, meant[1..]) }
+}
+
+proof fn has_no_bar(legend: Legend, symbols: [Symbol]) {
+  claim if every symbol in symbols { legend.symbols.has(symbol) } {
+    not drawing_of(symbols).has('|')
+  }
+}
+
 // A line's squares and bars, which are all of it but its spaces and its row numbers.
 pub spec fn squares_of(line: Str) -> [u8] {
   line.char_list().filter(c => not c.is_space() and not c.is_digit()).flat_map(c => "{c}".bytes)
@@ -74,6 +102,16 @@ pub spec fn DrawnRow.has_stitch(self) -> Bool {
 pub fn parse(line: Str, number: Int, legend: Legend) -> DrawnRow {
   claim if succeeds {
     result.is_drawn_as(squares_of(line)) and result.is_from(legend) and result.has_stitch()
+  }
+
+  // A row that's rightly numbered is accepted if its squares can be read as one at all.
+  claim every meant: DrawnRow {
+    if check_numbers(line, number) succeeds
+        and meant.is_drawn_as(squares_of(line))
+        and meant.is_from(legend)
+        and meant.has_stitch() {
+      succeeds and result == meant
+    }
   }
 
   check_numbers(line, number)
@@ -113,6 +151,13 @@ fn squares_in(line: Str) -> Text {
 
 fn divide(squares: Str, legend: Legend) -> DrawnRow {
   claim if succeeds { result.is_drawn_as(squares) and result.is_from(legend) }
+  claim every meant: DrawnRow {
+    if meant.is_drawn_as(squares) and meant.is_from(legend) { succeeds and result == meant }
+  } by {
+    has_no_bar(legend, meant.left)
+    has_no_bar(legend, meant.frame)
+    has_no_bar(legend, meant.right)
+  }
 
   (left, some(rest)) = squares.cut('|') else return DrawnRow { left: symbols_in(squares, legend) }
   (frame, some(right)) = rest.cut('|') else fail RowError.bad_frame
@@ -146,6 +191,12 @@ fn symbols_in(squares: Str, legend: Legend) -> List<Symbol> {
 fn leading_symbols(squares: Str, legend: Legend) -> (List<Symbol>, Str) {
   claim drawing_of(result.0) + result.1 == squares
   claim every symbol in result.0 { legend.symbols.has(symbol) }
+  claim every symbol in legend.symbols { not result.1.starts_with(symbol.drawing) }
+  claim every meant: List<Symbol> {
+    if is_reading(meant, squares, legend) { result.0 == meant and result.1.is_empty() }
+  } by {
+    reads_to_end(legend, result.0, result.1, meant)
+  }
 
   var symbols = List<Symbol>(), rest = squares
   while legend.symbol_at_start(rest) is some(symbol) {
