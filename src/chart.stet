@@ -28,7 +28,26 @@ pub fn LineError.message(self) -> Text {
   }
 }
 
+pub spec fn is_line_of(line: Line, text: Str) -> Bool {
+  1 <= line.number <= text.lines().size and line.text == text.lines()[line.number - 1]
+}
+
 pub fn parse(text: Str) -> Chart {
+  // Each row is what its own line of the file shows.
+  claim if succeeds {
+    every row in result.rows {
+      is_line_of(row.source, text) and row.drawn.is_drawn_as(rows.squares_of(row.source.text))
+    }
+  }
+
+  // The rows are all the lines below `chart:` that aren't blank, from the bottom up.
+  claim if succeeds {
+    filled_lines(text) returns lines
+      and result.rows.size < lines.size
+      and is_heading(lines[lines.size - 1 - result.rows.size], "chart:")
+      and every i, row in result.rows { row.source == lines[lines.size - 1 - i] }
+  }
+
   lines = filled_lines(text)
   (setting_lines, rest) = split_at_heading(lines, "legend:")
   (legend_lines, row_lines) = split_at_heading(rest, "chart:")
@@ -58,6 +77,14 @@ pub fn parse(text: Str) -> Chart {
 
 // Returns the lines that aren't blank. Their text may be printed, so it has to be safe to print.
 fn filled_lines(text: Str) -> List<Line> {
+  claim if succeeds {
+    (every line in result { is_line_of(line, text) })
+      and (every i in 1..result.size { result[i - 1].number < result[i].number })
+      and every index, content in text.lines() {
+        unicode.trim(content).is_empty() or any line in result { line.number == index + 1 }
+      }
+  }
+
   var lines = List<Line>()
   for index, content in text.lines() {
     if unicode.trim(content).is_empty() { continue }
@@ -73,9 +100,13 @@ fn filled_lines(text: Str) -> List<Line> {
 }
 
 fn split_at_heading(lines: [Line], heading: Str) -> ([Line], [Line]) {
-  at = lines.find_where(line => unicode.trim(line.text).equals_no_case_ascii(heading))
+  at = lines.find_where(line => is_heading(line, heading))
     else fail ChartError.missing_heading(heading)
   (lines[..at], lines[at + 1..])
+}
+
+fn is_heading(line: Line, heading: Str) -> Bool {
+  unicode.trim(line.text).equals_no_case_ascii(heading)
 }
 
 data Settings { title: Text? = none, first_side: Side? = none }
