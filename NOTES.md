@@ -30,6 +30,7 @@
 - The names of standard stitches and cables are read in any case, and written in their usual one.
 - One name has one pair of counts, on either side of the work, and each count is at most 65,535.
 - A stitch's name can't contain `( ) [ ] * ; ,` or look like a run, as `k2` does.
+- `no stitch` takes no counts or wrong side, and can't be another stitch's wrong side.
 - A line with a control character other than a tab is refused, since it might be printed.
 - Only the first mistake in a chart's text is reported, but every mismatch is.
 - The written repeat is the frame's shortest motif, and takes in any copies of it on either side.

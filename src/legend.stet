@@ -8,6 +8,14 @@ pub data Symbol { drawing: Text, meaning: Meaning }
 // Only the name differs on the wrong side, so the counts are the same from either side.
 pub type Meaning = placeholder | stitch(front: Stitch, back_name: Text?)
 
+const placeholder_name = "no stitch"
+
+pub spec fn Meaning.has_placeholder_name(self) -> Bool {
+  self is :stitch(front, back_name)
+    and (front.name.equals_no_case_ascii(placeholder_name)
+      or back_name is some(name) and name.equals_no_case_ascii(placeholder_name))
+}
+
 pub type Legend { pub readonly symbols: List<Symbol> = [] }
   // No symbol is the start of another, so a row can't be divided into symbols in two ways.
   claim every i, a in @symbols {
@@ -16,6 +24,8 @@ pub type Legend { pub readonly symbols: List<Symbol> = [] }
   }
   // Every bar in a row is a side of its frame.
   claim every symbol in @symbols { not symbol.drawing.has('|') }
+  // Nobody is told to work a "no stitch".
+  claim every symbol in @symbols { not symbol.meaning.has_placeholder_name() }
 
 pub type LegendError =
   | bad_entry
@@ -27,6 +37,7 @@ pub type LegendError =
   | unknown_stitch(name: Text)
   | bad_name(name: Text)
   | named_like_a_run(name: Text)
+  | placeholder_as_stitch
   | two_counts(earlier: Stitch)
 
 pub fn LegendError.message(self) -> Text {
@@ -44,6 +55,8 @@ pub fn LegendError.message(self) -> Text {
       "`{name}` isn't a standard stitch, so give its counts, as in `{name}, uses 1, makes 1`"
     :bad_name(name) => "`{name}` can't be a stitch's name, since instructions use ( ) [ ] * and ;"
     :named_like_a_run(name) => "leave the number out of `{name}`, since instructions add their own"
+    :placeholder_as_stitch =>
+      "`no stitch` is a placeholder, so it stands alone, as in `x = no stitch`"
     :two_counts(earlier) =>
       "`{earlier.name}` already means a stitch that uses {earlier.uses} and makes {earlier.makes}"
   }
@@ -102,7 +115,9 @@ fn parse_symbol(entry: Str) -> Symbol {
 data Details { uses: u16? = none, makes: u16? = none, back_name: Text? = none }
 
 fn parse_meaning(text: Str) -> Meaning {
-  if text.equals_no_case_ascii("no stitch") { return :placeholder }
+  claim if succeeds { not result.has_placeholder_name() }
+
+  if text.equals_no_case_ascii(placeholder_name) { return :placeholder }
 
   parts = text.split(',').map(part => part.trim())
   details = parse_details(parts[1..])
@@ -135,6 +150,8 @@ fn parse_count(digits: Str) -> u16? { u16.of(try digits.parse_digits(10)) }
 
 // A stitch that's known needs no counts, but any that are given have to be its own.
 fn name_stitch(name: Str, uses: u16?, makes: u16?) -> Stitch {
+  claim if succeeds { not result.name.equals_no_case_ascii(placeholder_name) }
+
   if stitches.find_known(name) is some(known) {
     if (uses else known.uses) != known.uses or (makes else known.makes) != known.makes {
       fail LegendError.two_counts(known)
@@ -144,6 +161,7 @@ fn name_stitch(name: Str, uses: u16?, makes: u16?) -> Stitch {
   }
 
   if name.is_empty() { fail LegendError.bad_entry }
+  if name.equals_no_case_ascii(placeholder_name) { fail LegendError.placeholder_as_stitch }
   if name.find_in(punctuation) is not none { fail LegendError.bad_name(name) }
   if is_named_like_a_run(name) { fail LegendError.named_like_a_run(name) }
   (some(used), some(made)) = (uses, makes) else fail LegendError.unknown_stitch(name)

@@ -38,6 +38,17 @@ test "a name that instructions would garble is refused" {
   expect meaning_of("B = k, wrong side P1 tbl") fails :named_like_a_run("P1 tbl")
 }
 
+test "a placeholder can't be made into a stitch" {
+  expect meaning_of(
+    each(
+      "x = no stitch, uses 1, makes 1",
+      "x = No  Stitch, uses 0, makes 0",
+      "x = no stitch, wrong side no stitch",
+      "x = k, wrong side no stitch",
+    )
+  ) fails :placeholder_as_stitch
+}
+
 test "one name can't have two counts" {
   expect meaning_of("/ = k2tog, uses 1") fails :two_counts(k2tog)
   expect meaning_of("/ = k, wrong side k2tog") fails :two_counts(k2tog)

@@ -332,19 +332,20 @@ fn complaint(entries: Str, rows: Str) -> Text {
 }
 
 test complaint {
-  ". k", "."             => "f:3: expected a symbol, an equals sign and a stitch, as in `O = yo`"
-  "1 = k", "."           => "f:3: a symbol can't contain `|` or a digit, which mark frames and rows"
-  ". = k\n. = p", "."    => "f:4: `.` is already in the legend"
-  ". = k\n.. = p", "."   => "f:4: `..` can't be told from `.`, since one is the start of the other"
-  ". = k, uses 2", "."   => "f:3: `k` already means a stitch that uses 1 and makes 1"
-  ". = k, uses two", "." => "f:3: `uses two` needs a whole number from 0 to 65535"
-  ". = k1", "."          => "f:3: leave the number out of `k1`, since instructions add their own"
-  ". = MB", "."          => "f:3: `MB` isn't a standard stitch, so give its counts, as in `MB, uses 1, makes 1`"
-  ". = k", ". ?"         => "f:5: `?` isn't in the legend"
-  "<> = k", "<"          => "f:5: this row has the start of `<>`, but not the rest"
-  ". = k", ". | ."       => "f:5: a frame needs one `|` on each side, with at least one square between them"
-  ". = k", ". 3\n. 1"    => "f:5: this is row 2, but it's numbered 3: draw every row, with row 1 at the bottom"
-  ". = k", ". 2\n. 1"    => "nothing"
+  ". k", "."                   => "f:3: expected a symbol, an equals sign and a stitch, as in `O = yo`"
+  "1 = k", "."                 => "f:3: a symbol can't contain `|` or a digit, which mark frames and rows"
+  ". = k\n. = p", "."          => "f:4: `.` is already in the legend"
+  ". = k\n.. = p", "."         => "f:4: `..` can't be told from `.`, since one is the start of the other"
+  ". = k, uses 2", "."         => "f:3: `k` already means a stitch that uses 1 and makes 1"
+  ". = k, uses two", "."       => "f:3: `uses two` needs a whole number from 0 to 65535"
+  ". = k1", "."                => "f:3: leave the number out of `k1`, since instructions add their own"
+  ". = MB", "."                => "f:3: `MB` isn't a standard stitch, so give its counts, as in `MB, uses 1, makes 1`"
+  "x = no stitch, uses 1", "x" => "f:3: `no stitch` is a placeholder, so it stands alone, as in `x = no stitch`"
+  ". = k", ". ?"               => "f:5: `?` isn't in the legend"
+  "<> = k", "<"                => "f:5: this row has the start of `<>`, but not the rest"
+  ". = k", ". | ."             => "f:5: a frame needs one `|` on each side, with at least one square between them"
+  ". = k", ". 3\n. 1"          => "f:5: this is row 2, but it's numbered 3: draw every row, with row 1 at the bottom"
+  ". = k", ". 2\n. 1"          => "nothing"
 }
 
 test "a missing file or a wrong option exits with 2" with scenarios {

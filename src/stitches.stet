@@ -74,6 +74,9 @@ pub fn find_known(name: Str) -> Stitch? {
 
 // Reads a name such as "2/2 RC" or "2/1/2 LPC", whose numbers are the stitches in each strand.
 fn find_cable(name: Str) -> Stitch? {
+  // A cable only reorders stitches.
+  claim if result is some(cable) { cable.uses == cable.makes and cable.name.has('/') }
+
   (strands, some(cross)) = name.cut(' ') else return none
   kind = cross.upper_ascii()
   if kind is not "RC" | "LC" | "RPC" | "LPC" or not 1 <= strands.count("/") <= 2 { return none }
