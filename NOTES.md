@@ -29,7 +29,8 @@
 - `first row: wrong side` is ignored in circular work.
 - The names of standard stitches and cables are read in any case, and written in their usual one.
 - One name has one pair of counts, on either side of the work, and each count is at most 65,535.
-- A stitch's name can't contain `( ) [ ] * ; ,` or look like a run, as `k2` does.
+- A stitch's name can't contain `( ) [ ] * ; ,` or look like a run or a repeat, as `k2`, `k to end`
+  and `rep row 1` do.
 - `no stitch` takes no counts or wrong side, and can't be another stitch's wrong side.
 - A line with a control character other than a tab is refused, since it might be printed.
 - Only the first mistake in a chart's text is reported, but every mismatch is.

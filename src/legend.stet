@@ -37,6 +37,7 @@ pub type LegendError =
   | unknown_stitch(name: Text)
   | bad_name(name: Text)
   | named_like_a_run(name: Text)
+  | named_like_an_instruction(name: Text)
   | placeholder_as_stitch
   | two_counts(earlier: Stitch)
 
@@ -55,6 +56,8 @@ pub fn LegendError.message(self) -> Text {
       "`{name}` isn't a standard stitch, so give its counts, as in `{name}, uses 1, makes 1`"
     :bad_name(name) => "`{name}` can't be a stitch's name, since instructions use ( ) [ ] * and ;"
     :named_like_a_run(name) => "leave the number out of `{name}`, since instructions add their own"
+    :named_like_an_instruction(name) =>
+      "`{name}` can't be a stitch's name, since instructions use those words for a repeat"
     :placeholder_as_stitch =>
       "`no stitch` is a placeholder, so it stands alone, as in `x = no stitch`"
     :two_counts(earlier) =>
@@ -164,6 +167,7 @@ fn name_stitch(name: Str, uses: u16?, makes: u16?) -> Stitch {
   if name.equals_no_case_ascii(placeholder_name) { fail LegendError.placeholder_as_stitch }
   if name.find_in(punctuation) is not none { fail LegendError.bad_name(name) }
   if is_named_like_a_run(name) { fail LegendError.named_like_a_run(name) }
+  if is_named_like_an_instruction(name) { fail LegendError.named_like_an_instruction(name) }
   (some(used), some(made)) = (uses, makes) else fail LegendError.unknown_stitch(name)
   Stitch { name, uses: used, makes: made }
 }
@@ -175,4 +179,14 @@ const digit_set = ascii_set("0123456789")
 fn is_named_like_a_run(name: Str) -> Bool {
   (first_word, _) = name.cut(' ')
   stitches.is_counted(first_word.trim_end_chars(digit_set) + name[first_word.size..])
+}
+
+// A stitch called "k to end" or "rep row 1" would be worked as what it says.
+fn is_named_like_an_instruction(name: Str) -> Bool {
+  words = name.lower_ascii()
+  if words.cut_text(" to ") is (stitch, some(end)) and stitches.is_counted(stitch) {
+    return end == "end" or end.starts_with("last ")
+  }
+
+  words.starts_with("rep row ") or words.starts_with("rep round ")
 }

@@ -38,6 +38,17 @@ test "a name that instructions would garble is refused" {
   expect meaning_of("B = k, wrong side P1 tbl") fails :named_like_a_run("P1 tbl")
 }
 
+test "a name that reads as a repeat is refused" {
+  name = each("k to end", "P tbl to last st", "BO to last 2 sts", "rep row 1", "Rep round 2")
+  expect meaning_of("B = {name}, uses 1, makes 1") fails :named_like_an_instruction(_)
+  expect meaning_of("B = k, wrong side {name}") fails :named_like_an_instruction(_)
+}
+
+test "other names may have the same words" {
+  name = each("yarn to end", "k to front", "replace marker")
+  expect meaning_of("B = {name}, uses 1, makes 1") succeeds
+}
+
 test "a placeholder can't be made into a stitch" {
   expect meaning_of(
     each(
