@@ -27,6 +27,21 @@ pub spec fn Instruction.expand(self, repeats: Times) -> [Stitch] {
     + groups.expand(@after)
 }
 
+pub spec fn taken_by(shortened: [Group]) -> Int {
+  groups.expand(shortened).sum(stitch => Int(stitch.uses))
+}
+
+// A knitter who repeats "to last N sts" watches the needle, and doesn't count. Exactly N stitches
+// are left after the right number of repeats, and more than N after any fewer.
+pub spec fn Instruction.stops_in_place(self, row: WorkedRow) -> Bool {
+  every repeats: Times {
+    times = @per_frame * repeats + @extra
+    at_start = counts.uses_at(row, repeats) - taken_by(@before)
+    at_start - times * taken_by(@repeat) == @used_after
+      and every done in 0..times { at_start - done * taken_by(@repeat) > @used_after }
+  }
+}
+
 // With only one repeat the frame says nothing, and groups may cross it.
 pub fn shorten_as_drawn(row: WorkedRow) -> List<Group> {
   claim groups.expand(result) == row.in_full(1)
@@ -39,6 +54,9 @@ pub fn shorten_as_drawn(row: WorkedRow) -> List<Group> {
 pub fn shorten(row: WorkedRow) -> Instruction {
   claim every repeats: Times { result.expand(repeats) == row.in_full(repeats) }
   claim result.used_after == groups.expand(result.after).sum(stitch => Int(stitch.uses))
+  claim if any stitch in row.repeat { stitch.uses > 0 } { result.stops_in_place(row) } by {
+    needle_shows_the_end(row, result)
+  }
 
   if row.repeat.is_empty() {
     return Instruction { before: groups.shorten(row.before + row.after) }
@@ -66,6 +84,51 @@ pub fn shorten(row: WorkedRow) -> Instruction {
     extra: leading + trailing,
     used_after: counts.used_by(after),
   }
+}
+
+proof fn needle_shows_the_end(row: WorkedRow, written: Instruction) {
+  require any stitch in row.repeat { stitch.uses > 0 }
+  require every repeats: Times { written.expand(repeats) == row.in_full(repeats) }
+  require written.used_after == taken_by(written.after)
+  claim written.stops_in_place(row)
+
+  repeat_takes_stitches(row, written)
+  prove every repeats: Times {
+    counts.uses_at(row, repeats)
+      == taken_by(written.before)
+        + taken_by(written.after)
+        + taken_by(written.repeat) * (written.per_frame * repeats + written.extra)
+  } by {
+    takes_in_parts(row, written, repeats)
+  }
+}
+
+proof fn repeat_takes_stitches(row: WorkedRow, written: Instruction) {
+  require any stitch in row.repeat { stitch.uses > 0 }
+  require written.expand(1) == row.in_full(1), written.expand(2) == row.in_full(2)
+  claim taken_by(written.repeat) > 0
+
+  takes_in_parts(row, written, 1)
+  takes_in_parts(row, written, 2)
+  lemmas.sum_parts(row.before, row.repeat, 1, row.after, stitch => Int(stitch.uses))
+  lemmas.sum_parts(row.before, row.repeat, 2, row.after, stitch => Int(stitch.uses))
+  prove row.repeat.sum(stitch => Int(stitch.uses)) > 0
+}
+
+proof fn takes_in_parts(row: WorkedRow, written: Instruction, repeats: Times) {
+  require written.expand(repeats) == row.in_full(repeats)
+  claim counts.uses_at(row, repeats)
+    == taken_by(written.before)
+      + taken_by(written.after)
+      + taken_by(written.repeat) * (written.per_frame * repeats + written.extra)
+
+  lemmas.sum_parts(
+    groups.expand(written.before),
+    groups.expand(written.repeat),
+    written.per_frame * repeats + written.extra,
+    groups.expand(written.after),
+    stitch => Int(stitch.uses),
+  )
 }
 
 // Returns the shortest stitches that the frame is made of, and how many copies of them it has.
