@@ -26,6 +26,33 @@ test "the settings are optional" {
   expect chart.title is none and chart.first_side == :right
 }
 
+fn first_side_in(settings: Str) -> Side {
+  parse("{settings}\nlegend:\n. = k\nchart:\n.").first_side
+}
+
+test first_side_in {
+  "first row: right side"   => :right
+  "first row: wrong side"   => :wrong
+  "  First Row:Wrong Side " => :wrong
+  "# first row: wrong side" => :right
+}
+
+test "the first row has one side" {
+  sides = ["right", "wrong"]
+  expect first_side_in(
+    "first row: {each(sides)} side\nfirst row: {each(sides)} side"
+  ) fails :in_line(Line { number: 2, .. }, :bad_setting)
+}
+
+test "a title can't be blank" {
+  expect first_side_in("title: ") fails :in_line(_, :bad_setting)
+}
+
+test "headings may be indented or capitalized, and tabs are spaces" {
+  chart = parse(" Legend: \n\t.\t=\tk\n\tCHART:\n\t.\t.\t1")
+  expect chart.rows.map(row => row.drawn.left.size) == [2]
+}
+
 test "a chart needs both headings, and a row" {
   expect parse("") fails :missing_heading("legend:")
   expect parse("chart:\n.\nlegend:\n. = k") fails :missing_heading("chart:")

@@ -27,6 +27,8 @@ test "a malformed entry is refused" {
   expect meaning_of(each("| = k", "<2> = k")) fails :reserved_character
   expect meaning_of("O = yo, twice") fails :bad_detail("twice")
   expect meaning_of("B = MB, uses 1, uses 2") fails :bad_detail("uses 2")
+  expect meaning_of("B = MB, makes 1, makes 2") fails :bad_detail("makes 2")
+  expect meaning_of("B = k, wrong side p, wrong side k") fails :bad_detail("wrong side k")
   expect meaning_of("B = MB, uses -1, makes 1") fails :bad_count("uses -1")
   expect meaning_of("B = MB, uses 1, makes 65536") fails :bad_count("makes 65536")
   expect meaning_of(each("B = MB", "B = MB, uses 1")) fails :unknown_stitch("MB")
@@ -36,6 +38,16 @@ test "a name that instructions would garble is refused" {
   expect meaning_of("B = MB; k, uses 1, makes 1") fails :bad_name("MB; k")
   expect meaning_of("B = k2, uses 1, makes 1") fails :named_like_a_run("k2")
   expect meaning_of("B = k, wrong side P1 tbl") fails :named_like_a_run("P1 tbl")
+}
+
+test "no name has any of the instructions' punctuation" {
+  mark = each("(", ")", "[", "]", "*", ";")
+  expect meaning_of("B = M{mark}B, uses 1, makes 1") fails :bad_name(_)
+}
+
+test "no name is a run of any length" {
+  name = each("k#", "p# tbl", "sl# wyif", "BO#", "co#").replace("#", "{each(0..=12)}")
+  expect meaning_of("B = {name}, uses 1, makes 1") fails :named_like_a_run(_)
 }
 
 test "a name that reads as a repeat is refused" {
@@ -62,6 +74,10 @@ test "a placeholder can't be made into a stitch" {
 
 test "one name can't have two counts" {
   expect meaning_of("/ = k2tog, uses 1") fails :two_counts(k2tog)
+  expect meaning_of(each("/ = k2tog, makes 2", "/ = kfb, wrong side k2tog")) fails :two_counts(
+    k2tog
+  )
+  expect meaning_of("/ = BO, wrong side k") fails :two_counts(_)
   expect meaning_of("/ = k, wrong side k2tog") fails :two_counts(k2tog)
   expect legend_of(["B = MB, uses 1, makes 1", "b = MB, uses 1, makes 5"]) fails :two_counts(bobble)
   expect legend_of(["B = k, wrong side MB", "b = yo, wrong side MB"]) fails :two_counts(bobble)

@@ -320,6 +320,13 @@ test "a mistake in a chart is shown with its line" with scenarios {
       == refused("stdin:1: this line has a control character")
     expect run_command("", input: "legend:\nchart:")
       == refused("stdin: there are no rows after `chart:`")
+    expect run_command("", input: "chart:\n.") == refused(
+      "stdin: there's no `legend:` line: a chart has `legend:` and its symbols, and then `chart:` and its rows"
+    )
+    expect run_command("", input: "size: 3\n{lace}") == refused("""
+      stdin:1: only comments, one `title: TEXT` and one `first row: right side` or `first row: wrong side` can come before `legend:`
+        size: 3
+      """)
     expect run_command("", input: [0xff]) == refused("stdin: a chart has to be UTF-8 text")
   })
 }
@@ -342,6 +349,9 @@ test complaint {
   ". = MB", "."                => "f:3: `MB` isn't a standard stitch, so give its counts, as in `MB, uses 1, makes 1`"
   ". = k to end", "."          => "f:3: `k to end` can't be a stitch's name, since instructions use those words for a repeat"
   "x = no stitch, uses 1", "x" => "f:3: `no stitch` is a placeholder, so it stands alone, as in `x = no stitch`"
+  ". = k, twice", "."          => "f:3: didn't expect `twice`: a stitch may have one each of `uses N`, `makes N` and `wrong side NAME`"
+  ". = k*", "."                => "f:3: `k*` can't be a stitch's name, since instructions use ( ) [ ] * and ;"
+  "x = no stitch", "x"         => "f:5: this row has no stitches"
   ". = k", ". ?"               => "f:5: `?` isn't in the legend"
   "<> = k", "<"                => "f:5: this row has the start of `<>`, but not the rest"
   ". = k", ". | ."             => "f:5: a frame needs one `|` on each side, with at least one square between them"

@@ -17,6 +17,7 @@ test parts_of {
   "| < < > > <> |"      => "|<<>> <>|"
   " 3 .\u{a0}| .\t| . " => ".|.|."
   ". | x | .  3"        => ".|x|."
+  "\u{a0}3 . 3\u{a0}"   => ".||"
   "3.3"                 => ".||"
 }
 
@@ -40,4 +41,5 @@ test "a row needs a stitch" {
 
 test "a number in either margin has to be the row's own" {
   expect parts_of(each(". . 5", "5 . .", "3 . . 5")) fails :misnumbered("5", 3)
+  expect parts_of(each(". 13", "31 .", ". 33", ". 99999999999999999999")) fails :misnumbered(_, 3)
 }
