@@ -26,4 +26,5 @@ test shortened {
 test "a long row is shortened" {
   expect shortened("k".repeat(5_000)) == "k5000"
   expect shortened(("k".repeat(255) + "p").repeat(9)) == "9[k255 p1]"
+  expect shortened(("k".repeat(256) + "p").repeat(9)) == "k256 p1 ".repeat(9).trim()
 }

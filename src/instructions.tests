@@ -25,6 +25,7 @@ fn folded(before: Str, frame: Str, after: Str) -> (Text, i128) {
 test folded {
   "a", "kpp", "b"      => ("a|kpp|b", 10)
   "", "kpkpkp", ""     => ("|kp|", 30)
+  "", "kpkpkkpkpk", "" => ("|kpkpk|", 20)
   "", "kpkpk", ""      => ("|kpkpk|", 10)
   "kk", "kkk", "k"     => ("|k|", 33)
   "pkk", "kkk", "kp"   => ("p|k|p", 33)

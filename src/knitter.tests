@@ -195,8 +195,13 @@ pub fn used(names: [Text]) -> Int { names.sum(name => square_named(name).uses) }
 // the stitches on the needle, or if a count in the instructions is wrong.
 pub fn knit(page: Str, size: Int? = none) -> List<KnittedRow> {
   var fabric = List<KnittedRow>(), texts = List<Text>(), on_needle = cast_on(page.lines()[0], size)
+  is_joined = page.lines()[1] == "Join to work in the round."
   for line in page.lines() {
     (label, some(rest)) = line.cut_text(": ") else continue
+    if label.starts_with("Rnd") != is_joined {
+      panic("{label} needs the work joined, or left flat")
+    }
+
     (written, note) = rest.cut('.')
     text = match written.words().list() {
       ["rep", "row" | "round", earlier] => copy texts[number(earlier) - 1]

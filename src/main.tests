@@ -106,6 +106,23 @@ test "a long row refers to the first one that's the same" with scenarios {
   })
 }
 
+// How the second of two equal rounds is written, if each is one stitch with a name of this size.
+fn second_round(name_size: Size) -> Text {
+  text = "legend:\nB = {"B".repeat(name_size)}, uses 1, makes 1\nchart:\nB\nB"
+  write_out(text, :circular, none).lines()[3]
+}
+
+test "only a row of more than 30 bytes refers to another" {
+  expect second_round(30) == "Rnd 2: {"B".repeat(30)}."
+  expect second_round(31) == "Rnd 2: rep round 1."
+}
+
+test "two repeats are worked twice" with scenarios {
+  with_tool(() => {
+    expect run_command("lace -r 2").stdout.contains("Row 3 (RS): p1, [p2, 2/2 RC] twice, p1.\n")
+  })
+}
+
 const gathers = """
   legend:
     . = k
