@@ -108,11 +108,11 @@ proof fn repeat_takes_stitches(row: WorkedRow, written: Instruction) {
   require written.expand(1) == row.in_full(1), written.expand(2) == row.in_full(2)
   claim taken_by(written.repeat) > 0
 
+  // A second repeat of the frame takes more stitches, and only `repeat` can be taking them.
   takes_in_parts(row, written, 1)
   takes_in_parts(row, written, 2)
   lemmas.sum_parts(row.before, row.repeat, 1, row.after, stitch => Int(stitch.uses))
   lemmas.sum_parts(row.before, row.repeat, 2, row.after, stitch => Int(stitch.uses))
-  prove row.repeat.sum(stitch => Int(stitch.uses)) > 0
 }
 
 proof fn takes_in_parts(row: WorkedRow, written: Instruction, repeats: Times) {

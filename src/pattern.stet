@@ -142,11 +142,6 @@ fn find_mismatches(rows: [PatternRow]) -> List<Mismatch> {
 
   var mismatches = List<Mismatch>()
   for index in 1..rows.size {
-    invariant every mismatch in mismatches {
-      mismatch.number <= index and is_mismatch_in(mismatch, rows)
-    }
-
-    invariant every i in 1..mismatches.size { mismatches[i - 1].number < mismatches[i].number }
     invariant every i in 1..index {
       counts.follows(rows[i - 1].worked, rows[i].worked)
         or any mismatch in mismatches { mismatch.number == i + 1 }

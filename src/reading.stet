@@ -92,6 +92,7 @@ proof fn reads_in_parts(row: DrawnRow) {
         + row.frame.reversed().filter_map(from_front).repeat(repeats)
         + row.left.reversed().filter_map(from_front)
   } by {
+    // Read backward, the right edge comes first.
     reversed_join(row.left + row.frame.repeat(repeats), row.right)
     lemmas.reversed_repeats(row.frame, repeats)
     lemmas.filter_map_parts(
