@@ -56,6 +56,11 @@ test "a name that reads as a repeat is refused" {
   expect meaning_of("B = k, wrong side {name}") fails :named_like_an_instruction(_)
 }
 
+test "a repeat is refused as a name in a knitter's words too" {
+  name = each("k to end of row", "knit to end", "k2tog to last st", "p to end.", "rep rnd 1")
+  expect meaning_of("B = {name}, uses 1, makes 1") fails :named_like_an_instruction(_)
+}
+
 test "other names may have the same words" {
   name = each("yarn to end", "k to front", "replace marker")
   expect meaning_of("B = {name}, uses 1, makes 1") succeeds
