@@ -61,6 +61,23 @@ test "a repeat is refused as a name in a knitter's words too" {
   expect meaning_of("B = {name}, uses 1, makes 1") fails :named_like_an_instruction(_)
 }
 
+// How far a repeat goes depends on the row, so no counts in the legend could be true of it.
+test "no name says to work a repeat, whatever else it says" {
+  start = each("", "k ", "knit ", "k1 tbl ", "2/2 RC ", "MB ", "yarn to front and ")
+  repeat = each(
+    "to end",
+    "To Last 3 sts",
+    "rep row 1",
+    "REP ROUND 2",
+    "rep rnds 1-2",
+    "repeat rows 3 and 4",
+    "rep from marker",
+  )
+  name = start + repeat + each("", ".", " of row", " then turn")
+  entry = each("B = {name}, uses 1, makes 1", "B = k, wrong side {name}")
+  expect meaning_of(entry) fails :named_like_an_instruction(_)
+}
+
 test "other names may have the same words" {
   name = each("yarn to end", "k to front", "replace marker")
   expect meaning_of("B = {name}, uses 1, makes 1") succeeds
