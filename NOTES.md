@@ -29,8 +29,8 @@
 - `first row: wrong side` is ignored in circular work.
 - The names of standard stitches and cables are read in any case, and written in their usual one.
 - One name has one pair of counts, on either side of the work, and each count is at most 65,535.
-- A stitch's name can't contain `( ) [ ] * ; ,` or look like a run or a repeat, as `k2`, `k to end`
-  and `rep row 1` do.
+- A stitch's name can't contain `( ) [ ] * ; ,` or be written as a run is, like `k2`. Nor can it have
+  the words `to end` or `to last`, or `rep` or `repeat` before a row, a round or `from`.
 - `no stitch` takes no counts or wrong side, and can't be another stitch's wrong side.
 - A line with a control character other than a tab is refused, since it might be printed.
 - Only the first mistake in a chart's text is reported, but every mismatch is.

@@ -174,6 +174,7 @@ fn name_stitch(name: Str, uses: u16?, makes: u16?) -> Stitch {
 
 const punctuation = ascii_set("()[]*;")
 const digit_set = ascii_set("0123456789")
+const non_letters = ascii_set_where(byte => not byte.is_letter())
 
 // A stitch called "k2" or "p1 tbl" couldn't be told from a run of standard stitches.
 fn is_named_like_a_run(name: Str) -> Bool {
@@ -181,12 +182,20 @@ fn is_named_like_a_run(name: Str) -> Bool {
   stitches.is_counted(first_word.trim_end_chars(digit_set) + name[first_word.size..])
 }
 
-// A stitch called "k to end" or "rep row 1" would be worked as what it says.
+// A stitch called "k to end of row" or "rep row 1" would be worked as what it says.
 fn is_named_like_an_instruction(name: Str) -> Bool {
-  words = name.lower_ascii()
-  if words.cut_text(" to ") is (stitch, some(end)) and stitches.is_counted(stitch) {
-    return end == "end" or end.starts_with("last ")
+  lowered = name.lower_ascii()
+  words = lowered.split_in(non_letters).filter(word => not word.is_empty())
+  for at in 1..words.size {
+    if starts_a_repeat(words[at - 1], words[at]) { return true }
   }
 
-  words.starts_with("rep row ") or words.starts_with("rep round ")
+  false
+}
+
+table starts_a_repeat(word: Str, next: Str) -> Bool {
+  "to"              | "end" or "last" => true
+  "rep" or "repeat" | "row" or "rows" or "round" or "rounds" or "rnd" or "rnds" => true
+  "rep" or "repeat" | "from"          => true
+  _                 | _               => false
 }

@@ -79,7 +79,14 @@ test "no name says to work a repeat, whatever else it says" {
 }
 
 test "other names may have the same words" {
-  name = each("yarn to end", "k to front", "replace marker")
+  name = each(
+    "yarn to back",
+    "k to front",
+    "replace marker",
+    "repeat marker",
+    "pass last st over",
+    "k into end st",
+  )
   expect meaning_of("B = {name}, uses 1, makes 1") succeeds
 }
 
