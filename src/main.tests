@@ -170,9 +170,14 @@ test "a size that the chart can't make is refused" with scenarios {
       "stdin: the frame uses none of the cast-on stitches, so give --repeats in place of --width"
     )
     expect run_command("", input: "legend:\n. = k\nO = yo\nchart:\n.|O|") == refused("""
-      stdin:5: this row's frame uses no stitches, so it can't be repeated "to end": give --width or --repeats
+      stdin:5: this row's frame uses no stitches, so it can't be repeated "to end": give --repeats
         .|O|
       """)
+    expect run_command("", input: "legend:\n. = k\nO = yo\n_ = BO\nchart:\n.|O|\n.|_|")
+      == refused("""
+        stdin:6: this row's frame uses no stitches, so it can't be repeated "to end": give --width or --repeats
+          .|O|
+        """)
   })
 }
 
