@@ -261,6 +261,30 @@ test "a width that's refused comes with the nearest that can be knitted" (
   expect widths.has(width) and knitter.used(knitter.knit(page)[0].stitches) == width
 }
 
+// The frames are of every kind: they may use stitches or none, and make stitches or none.
+test "a refused size only suggests options that the chart takes" {
+  kinds = [Square.knit, :over, :bind_off, :blank]
+  rows = [each(kinds), each(kinds), each(kinds)].map(square => Row {
+    left: [:knit],
+    frame: [square],
+    right: [],
+  })
+
+  text = knitter.chart_text(rows, false)
+  knitted = pattern.follow(chart.parse(text), :flat) catch PatternError(_) { return }
+  request: Request? = each(none, some(Request.width(1)), some(Request.repeats(2)))
+
+  _ = sizes.choose(knitted, request) catch e {
+    message = reports.size_error("f", e)
+    (_, some(advice)) = message.cut_text(" give ") else return
+    (options, _) = advice.cut_text(" in place of ")
+    width = 1 + 2 * rows[0].frame[0].uses
+    if options.contains("--width") { expect sizes.choose(knitted, :width(width)) succeeds }
+    if options.contains("--repeats") { expect sizes.choose(knitted, :repeats(2)) succeeds }
+    return
+  }
+}
+
 // Each row comes round again, so the later ones refer to rows of one, two and three digits.
 test "a knitter can follow a tall chart" {
   rows = List.filled_by(120, index => Row {
