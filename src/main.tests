@@ -202,7 +202,7 @@ fn check_knitting(rows: [Row], repeats: Times, method: Method, starts_on_wrong_s
   }
 
   if rows.any(row => knitter.has_stitch(row.frame) and row.frame.all(square => square.uses == 0)) {
-    expect write_out(text, method, none) fails :needs_size(_)
+    expect write_out(text, method, none) fails :needs_size(_, _)
   } else {
     // A count that's right at two sizes has the right step and the right edges.
     page = write_out(text, method, none)

@@ -45,10 +45,11 @@ pub fn size_error(file: Str, error: SizeError) -> Text {
     }
     :needs_repeats =>
       "{file}: the frame uses none of the cast-on stitches, so give --repeats in place of --width"
-    :needs_size(line) => at_line(
+    :needs_size(line, takes_width) => at_line(
       file,
       line,
-      "this row's frame uses no stitches, so it can't be repeated \"to end\": give --width or --repeats",
+      "this row's frame uses no stitches, so it can't be repeated \"to end\": give "
+        + if takes_width { "--width or --repeats" } else { "--repeats" },
     )
   }
 }

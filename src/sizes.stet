@@ -11,8 +11,9 @@ pub type Request = width(Width) | repeats(Times)
 pub type SizeError =
   | no_frame(Size)  // The chart always has this width.
   | misfit(Width, cast_on: Count)
-  | needs_repeats     // Row 1's frame uses no stitches.
-  | needs_size(Line)  // This row's frame uses no stitches, so "to end" would never end.
+  | needs_repeats  // Row 1's frame uses no stitches.
+  // This row's frame uses no stitches, so "to end" would never end.
+  | needs_size(Line, takes_width: Bool)
 
 // With no request, a chart that has a frame is written for all its sizes at once.
 pub type Sizing = every_size | repeats(Times)
@@ -78,8 +79,13 @@ pub fn choose(knitted: Pattern, request: Request?) -> Sizing {
     }
   }
 
-  claim if fails SizeError.needs_size(line) {
+  claim if fails SizeError.needs_size(line, _) {
     request is none and any row in knitted.rows { row.source == line and is_endless(row.worked) }
+  }
+
+  // A width is only suggested if it would tell one size from another.
+  claim if fails SizeError.needs_size(_, takes_width) {
+    takes_width == (width_at(knitted, 1) != width_at(knitted, 2))
   }
 
   if request is some(size) { return :repeats(repeats_for(knitted, size)) }
@@ -87,7 +93,8 @@ pub fn choose(knitted: Pattern, request: Request?) -> Sizing {
 
   for row in knitted.rows {
     if not row.worked.repeat.is_empty() and counts.used_by(row.worked.repeat) == 0 {
-      fail SizeError.needs_size(row.source)
+      takes_width = counts.uses(knitted.rows[0].worked).per_repeat > 0
+      fail SizeError.needs_size(row.source, takes_width)
     }
   }
 

@@ -27,7 +27,7 @@ test "a width can't size a frame that starts from nothing" {
 test "a chart is written for every size if the needles show when each repeat ends" {
   expect choose(pattern_of(". | . O | ."), none) == :every_size
   expect choose(pattern_of(". | x | ."), none) == :repeats(1)
-  expect choose(pattern_of(". | O | ."), none) fails :needs_size(_)
+  expect choose(pattern_of(". | O | ."), none) fails :needs_size(_, _)
 }
 
 test nearest_widths {
