@@ -392,7 +392,7 @@ test complaint {
   ". = k, uses 2", "."         => "f:3: `k` already means a stitch that uses 1 and makes 1"
   ". = k, uses two", "."       => "f:3: `uses two` needs a whole number from 0 to 65535"
   ". = k1", "."                => "f:3: leave the number out of `k1`, since instructions add their own"
-  ". = MB", "."                => "f:3: `MB` isn't a standard stitch, so give its counts, as in `MB, uses 1, makes 1`"
+  ". = k4tog", "."             => "f:3: `k4tog` isn't a standard stitch, so give its counts, as in `k4tog, uses N, makes N`"
   ". = k to end", "."          => "f:3: `k to end` can't be a stitch's name, since instructions use those words for a repeat"
   "x = no stitch, uses 1", "x" => "f:3: `no stitch` is a placeholder, so it stands alone, as in `x = no stitch`"
   ". = k, twice", "."          => "f:3: didn't expect `twice`: a stitch may have one each of `uses N`, `makes N` and `wrong side NAME`"
