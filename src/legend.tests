@@ -34,6 +34,22 @@ test "a malformed entry is refused" {
   expect meaning_of(each("B = MB", "B = MB, uses 1")) fails :unknown_stitch("MB")
 }
 
+// Only the chart's author knows what an unknown stitch does, and what a message quotes gets pasted.
+test "no message offers an entry with counts that weren't given" {
+  name = each("k4tog", "no-stitch", "k2", "k to end", "C4(F)")
+  details = each("", ", uses 4", ", makes 0", ", uses four", ", wrong side p4tog", ", twice")
+  _ = meaning_of("B = {name}{details}") catch e {
+    message = e.message()
+    for quoted in message.split('`') {
+      if quoted.starts_with(name) { expect meaning_of("B = {quoted}") fails }
+    }
+
+    return
+  }
+
+  panic("the entry was accepted")
+}
+
 test "a name that instructions would garble is refused" {
   expect meaning_of("B = MB; k, uses 1, makes 1") fails :bad_name("MB; k")
   expect meaning_of("B = k2, uses 1, makes 1") fails :named_like_a_run("k2")
