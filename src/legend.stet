@@ -53,7 +53,7 @@ pub fn LegendError.message(self) -> Text {
         + "`wrong side NAME`"
     :bad_count(detail) => "`{detail}` needs a whole number from 0 to {u16.max_value()}"
     :unknown_stitch(name) =>
-      "`{name}` isn't a standard stitch, so give its counts, as in `{name}, uses 1, makes 1`"
+      "`{name}` isn't a standard stitch, so give its counts, as in `{name}, uses N, makes N`"
     :bad_name(name) => "`{name}` can't be a stitch's name, since instructions use ( ) [ ] * and ;"
     :named_like_a_run(name) => "leave the number out of `{name}`, since instructions add their own"
     :named_like_an_instruction(name) =>
