@@ -70,7 +70,6 @@ pub fn Legend.new() -> Legend { Legend {} }
 // Adds a line such as `O = yo`, `x = no stitch` or `B = MB, uses 1, makes 1, wrong side MBP`.
 pub fn Legend.add(edit self, entry: Str) {
   symbol = parse_symbol(entry)
-  if symbol.drawing.is_empty() { fail LegendError.bad_entry }
   for earlier in @symbols {
     if earlier.drawing == symbol.drawing { fail LegendError.defined_twice(symbol.drawing) }
     if earlier.drawing.starts_with(symbol.drawing) or symbol.drawing.starts_with(earlier.drawing) {
