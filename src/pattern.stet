@@ -85,6 +85,11 @@ pub fn follow(charted: Chart, method: Method) -> Pattern {
     every i, row in result.rows { is_reading_of(row, charted, i, method) }
   }
 
+  // `is_reading_of` would let a stitch with no wrong-side form be left out, like a placeholder.
+  claim if succeeds {
+    every i in 0..charted.rows.size { not is_irreversible(charted, i, method) }
+  }
+
   // A chart whose rows can all be read is only refused if one of them doesn't fit.
   claim if read_rows(charted, method) returns readings {
     succeeds
