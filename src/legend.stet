@@ -16,6 +16,17 @@ pub spec fn Meaning.has_placeholder_name(self) -> Bool {
       or back_name is some(name) and name.equals_no_case_ascii(placeholder_name))
 }
 
+// If the two have a name in common, on either side of the work, they have the same counts.
+pub spec fn Meaning.agrees_with(self, other: Meaning) -> Bool {
+  :stitch(a, a_back) = self else return true
+  :stitch(b, b_back) = other else return true
+  shares_a_name = a.name == b.name
+    or a_back == some(b.name)
+    or b_back == some(a.name)
+    or a_back is not none and a_back == b_back
+  not shares_a_name or a.uses == b.uses and a.makes == b.makes
+}
+
 pub type Legend { pub readonly symbols: List<Symbol> = [] }
   // No symbol is the start of another, so a row can't be divided into symbols in two ways.
   claim every i, a in @symbols {
@@ -26,6 +37,10 @@ pub type Legend { pub readonly symbols: List<Symbol> = [] }
   claim every symbol in @symbols { not symbol.drawing.has('|') }
   // Nobody is told to work a "no stitch".
   claim every symbol in @symbols { not symbol.meaning.has_placeholder_name() }
+  // The knitter sees only names, so one name never stands for two different counts.
+  claim every a in @symbols {
+    every b in @symbols { a.meaning.agrees_with(b.meaning) }
+  }
 
 pub type LegendError =
   | bad_entry
@@ -86,8 +101,9 @@ pub fn Legend.symbol_at_start(self, squares: Str) -> read Symbol? {
   @symbols.first_where(symbol => squares.starts_with(symbol.drawing))
 }
 
-// The knitter sees only names, so one name mustn't stand for two different counts.
 fn check_names_agree(earlier: Meaning, later: Meaning) {
+  claim succeeds == earlier.agrees_with(later)
+
   for first in earlier.both_sides() {
     if later.both_sides().any(second => second.name == first.name and second != first) {
       fail LegendError.two_counts(first)
