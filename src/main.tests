@@ -89,6 +89,37 @@ test "with no size, a framed chart is written for all of them" with scenarios {
   })
 }
 
+const feather_and_fan: [u8] = embed "../examples/feather-and-fan.chart"
+const hat_crown: [u8] = embed "../examples/hat-crown.chart"
+
+test "the example charts are written as README.md shows" with scenarios {
+  with_tool(() => {
+    expect run_command("", input: feather_and_fan) == printed("""
+      Feather and fan
+
+      Cast on a multiple of 18 sts plus 2 (20, 38, 56, ...).
+      Row 1 (RS): k to end.
+      Row 2 (WS): k1, p to last st, k1.
+      Row 3 (RS): k1, *(k2tog) 3 times, [yo, k1] 6 times, (k2tog) 3 times; rep from * to last st, k1.
+      Row 4 (WS): k to end.
+      """)
+    expect run_command("--circular --width 96", input: hat_crown) == printed("""
+      Cabled hat crown
+
+      Cast on 96 sts.
+      Join to work in the round.
+      Rnd 1: [p2, k4, p2] 12 times.
+      Rnd 2: [p2, 2/2 RC, p2] 12 times.
+      Rnd 3: [p2tog, k4, p2tog] 12 times. (72 sts)
+      Rnd 4: [p1, k4, p1] 12 times.
+      Rnd 5: [p1, k2tog, ssk, p1] 12 times. (48 sts)
+      Rnd 6: [p1, k2, p1] 12 times.
+      Rnd 7: [k2tog, ssk] 12 times. (24 sts)
+      Rnd 8: (k2tog) 12 times. (12 sts)
+      """)
+  })
+}
+
 test "a long row refers to the first one that's the same" with scenarios {
   with_tool(() => {
     rows = "-|./O|-\n-|...|-\n".repeat(3)
