@@ -9,6 +9,19 @@
   expand to exactly the charted row. Some books leave them out. To get that, don't draw them.
 - **Is a chart wrong if its rows only agree at one width?** It is, even when that width is the one
   requested, since its frame must be misplaced.
+- **Which count has the loop that's left after binding off?** The next stitch's. `k2, BO2, k2` uses 6
+  stitches, so the first of that last `k2` is the one that's already on the right needle. The page
+  doesn't say so, and a knitter who reads it the other way is one short. It could add a note.
+- **May a chart draw its own cast-on row?** A row 1 that's all `CO` is worked like any other, so the
+  page says "Cast on 0 sts", joins a round before there is one, and takes no `--width`. That row could
+  be taken as the cast-on, or refused.
+- **Does the margin that a row's number is in mean anything?** It doesn't. In many books a 1 on the
+  left means that row 1 is a wrong-side row, but here only `first row: wrong side` does.
+- **Must a wide symbol have a column for each stitch?** It needn't, so `<> = 2/2 RC` uses 4 stitches
+  and `.. = k` uses 1. Refusing those would catch slips, but also some ways of drawing a chart.
+- **Is there a largest legend, or a longest name?** There isn't. Time grows with the square of the
+  legend (12 s for 16,000 symbols), and memory with the squares times the length of their names
+  (600 MB for 20,000 squares with a 10,000-letter name). Charts from strangers would need limits.
 
 ## Rules that must always hold
 1. I never run out of stitches in a row, or have any left over. If the chart would make me, I'm shown
@@ -28,12 +41,15 @@
   is row 1, the size has to be `--repeats`.
 - `first row: wrong side` is ignored in circular work.
 - The names of standard stitches and cables are read in any case, and written in their usual one.
+  Other names are kept as they are, so `MB` and `mb` are two stitches.
 - One name has one pair of counts, on either side of the work, and each count is at most 65,535.
 - A stitch's name can't contain `( ) [ ] * ; ,` or be written as a run is, like `k2`. Nor can it have
   the words `to end` or `to last`, or `rep` or `repeat` before a row, a round or `from`.
 - `no stitch` takes no counts or wrong side, and can't be another stitch's wrong side.
-- A line with a control character other than a tab is refused, since it might be printed.
-- Only the first mistake in a chart's text is reported, but every mismatch is.
+- A line that isn't blank is refused if it has a control character other than a tab, or a mark that
+  changes the direction of text, since it might be printed.
+- Only the first mistake in a chart's text, or stitch with no wrong side, is reported. If there's
+  none, every mismatch is.
 - The written repeat is the frame's shortest motif, and takes in any copies of it on either side.
 - Apart from the frame, no group of more than 256 stitches is looked for.
 - A row that's longer than 30 bytes, and worded like an earlier one, is written as "rep row N".
