@@ -1,5 +1,5 @@
 // These tests run the real main on a simulated machine.
-import server/scenarios { CommandResult, run_command, start_command }
+import server/scenarios { CommandResult, run_command, start_command, write_file }
 import ./knitter { Row, Square, Sketch }
 
 const lace = """
@@ -175,6 +175,51 @@ test "a row that changes the count says what it leaves" with scenarios {
       Row 3 (RS): k1, (k2tog) 12 times, k1. (14 sts)
       """)
     expect run_command("-w 14", input: gathers).stdout.contains("; rep from * once more, yo.")
+  })
+}
+
+const edging_key = "legend:\n. = k\nb = BO\nc = CO\nO = yo\nx = no stitch\nchart:\n"
+
+test "a page says how to count a bind-off that a stitch follows" with scenarios {
+  with_tool(() => {
+    write_file("band.chart", "title: Buttonhole\n{edging_key}......\n..cc..\n..bb..\n")
+    expect run_command("band.chart") == printed("""
+      Buttonhole
+
+      Note: BO counts only the sts bound off. The st left on the right needle is counted in the sts that follow.
+      Cast on 6 sts.
+      Row 1 (RS): k2, BO2, k2. (4 sts)
+      Row 2 (WS): p2, CO2, p2. (6 sts)
+      Row 3 (RS): k6.
+      """)
+    expect run_command("", input: "{edging_key}xx....\nbb....\n......\n") == printed("""
+      Note: BO counts only the sts bound off. The st left on the right needle is counted in the sts that follow.
+      Cast on 6 sts.
+      Row 1 (RS): k6.
+      Row 2 (WS): BO2, p4. (4 sts)
+      Row 3 (RS): k4.
+      """)
+    expect run_command("--circular", input: "{edging_key}|bb...|\n") == printed("""
+      Note: BO counts only the sts bound off. The st left on the right needle is counted in the sts that follow.
+      Cast on a multiple of 5 sts (5, 10, 15, ...).
+      Join to work in the round.
+      Rnd 1: *k3, BO2; rep from * to end. (a multiple of 3 sts)
+      """)
+  })
+}
+
+test "a row that only ends by binding off needs no note" with scenarios {
+  with_tool(() => {
+    expect run_command("", input: "{edging_key}xxbbbb\nbb....\n") == printed("""
+      Cast on 6 sts.
+      Row 1 (RS): k4, BO2. (4 sts)
+      Row 2 (WS): BO4. (0 sts)
+      """)
+    expect run_command("--circular --repeats 1", input: "{edging_key}|bb...|\n") == printed("""
+      Cast on 5 sts.
+      Join to work in the round.
+      Rnd 1: k3, BO2. (3 sts)
+      """)
   })
 }
 
