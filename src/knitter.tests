@@ -190,13 +190,31 @@ fn square_named(name: Str) -> Square {
 
 pub fn used(names: [Text]) -> Int { names.sum(name => square_named(name).uses) }
 
+const note_line = "Note: BO counts only the sts bound off. The st left on the right needle is "
+  + "counted in the sts that follow.\n"
+
+pub fn has_note(page: Str) -> Bool { page.starts_with(note_line) }
+
+// Whether the knitter ever goes on from binding off to another stitch of the same row.
+pub fn needs_note(fabric: [KnittedRow]) -> Bool {
+  for row in fabric {
+    for at in 1..row.stitches.size {
+      if row.stitches[at - 1] == "BO" and row.stitches[at] != "BO" { return true }
+    }
+  }
+
+  false
+}
+
 // Casts on what the page says, and returns the stitches that each row has the knitter work. On a
 // page for every size, `size` chooses one, and 1 is the smallest. It panics if a row doesn't use up
-// the stitches on the needle, or if a count in the instructions is wrong.
+// the stitches on the needle, if a count in the instructions is wrong, or if the knitter has to
+// guess how to count a bind-off.
 pub fn knit(page: Str, size: Int? = none) -> List<KnittedRow> {
-  var fabric = List<KnittedRow>(), texts = List<Text>(), on_needle = cast_on(page.lines()[0], size)
-  is_joined = page.lines()[1] == "Join to work in the round."
-  for line in page.lines() {
+  lines = page.trim_prefix(note_line).lines()
+  var fabric = List<KnittedRow>(), texts = List<Text>(), on_needle = cast_on(lines[0], size)
+  is_joined = lines[1] == "Join to work in the round."
+  for line in lines {
     (label, some(rest)) = line.cut_text(": ") else continue
     if label.starts_with("Rnd") != is_joined {
       panic("{label} needs the work joined, or left flat")
@@ -222,6 +240,8 @@ pub fn knit(page: Str, size: Int? = none) -> List<KnittedRow> {
     texts.push(text)
     fabric.push(KnittedRow { label, stitches: worked })
   }
+
+  if needs_note(fabric) and not has_note(page) { panic("the page doesn't say how to count BO") }
 
   fabric
 }

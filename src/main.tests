@@ -266,7 +266,9 @@ fn check_knitting(rows: [Row], repeats: Times, method: Method, starts_on_wrong_s
   charted = knitter.charted_stitches(rows, size, method == :circular, starts_on_wrong_side)
   width = knitter.used(charted[0].stitches)
 
-  expect knitter.knit(write_out(text, method, :repeats(size))) == charted
+  sized_page = write_out(text, method, :repeats(size))
+  expect knitter.knit(sized_page) == charted
+  expect knitter.has_note(sized_page) == knitter.needs_note(charted)
   if not has_frame {
     expect write_out(text, method, :repeats(repeats + 1)) fails :no_frame(_)
   }
@@ -274,7 +276,7 @@ fn check_knitting(rows: [Row], repeats: Times, method: Method, starts_on_wrong_s
   if has_frame and rows[0].frame.all(square => square.uses == 0) {
     expect write_out(text, method, :width(max(width, 1))) fails :needs_repeats
   } else if width > 0 {
-    expect knitter.knit(write_out(text, method, :width(width))) == charted
+    expect write_out(text, method, :width(width)) == sized_page
   }
 
   if rows.any(row => knitter.has_stitch(row.frame) and row.frame.all(square => square.uses == 0)) {
@@ -283,10 +285,11 @@ fn check_knitting(rows: [Row], repeats: Times, method: Method, starts_on_wrong_s
     // A count that's right at two sizes has the right step and the right edges.
     page = write_out(text, method, none)
     expect knitter.knit(page, if has_frame { size } else { none }) == charted
-    if has_frame {
-      expect knitter.knit(page, size + 1)
-        == knitter.charted_stitches(rows, size + 1, method == :circular, starts_on_wrong_side)
-    }
+    larger = knitter.charted_stitches(rows, size + 1, method == :circular, starts_on_wrong_side)
+    if has_frame { expect knitter.knit(page, size + 1) == larger }
+
+    // With two repeats or more, each stitch has had every neighbor that it has at any size.
+    expect knitter.has_note(page) == knitter.needs_note(larger)
   }
 }
 
@@ -309,6 +312,19 @@ test "a knitter can work every stitch from either side" {
   }
 
   check_knitting([row], each(1, 3), :flat, starts_on_wrong_side: each(false, true))
+}
+
+// What follows a bind-off may be across a placeholder, a side of the frame or the end of a repeat.
+test "a page has the note exactly when a stitch follows a bind-off, wherever that is" {
+  kinds = [Square.bind_off, :knit, :over, :blank]
+  row = Row { left: [each(kinds)], frame: [each(kinds), each(kinds)], right: [each(kinds)] }
+  if not knitter.has_stitch(row.left + row.frame + row.right) { return }
+
+  for repeats in 1..=3 {
+    for starts_on_wrong_side in [false, true] {
+      check_knitting([row], repeats, :flat, starts_on_wrong_side)
+    }
+  }
 }
 
 test "a width that's refused comes with the nearest that can be knitted" (
