@@ -9,9 +9,6 @@
   expand to exactly the charted row. Some books leave them out. To get that, don't draw them.
 - **Is a chart wrong if its rows only agree at one width?** It is, even when that width is the one
   requested, since its frame must be misplaced.
-- **Which count has the loop that's left after binding off?** The next stitch's. `k2, BO2, k2` uses 6
-  stitches, so the first of that last `k2` is the one that's already on the right needle. The page
-  doesn't say so, and a knitter who reads it the other way is one short. It could add a note.
 - **May a chart draw its own cast-on row?** A row 1 that's all `CO` is worked like any other, so the
   page says "Cast on 0 sts", joins a round before there is one, and takes no `--width`. That row could
   be taken as the cast-on, or refused.
@@ -32,6 +29,7 @@
 4. Shortened instructions, worked out in full, are exactly the charted row.
 5. A repeat never cuts through a wide symbol.
 6. I get exactly the width that I asked for, or I'm told that the chart can't make it.
+7. If a stitch follows a bind-off in any row that I'm to work, the page tells me how to count it.
 
 ## Other rules that a user would notice
 - Every row works its frame the same number of times, and at least once.
@@ -54,3 +52,5 @@
 - Apart from the frame, no group of more than 256 stitches is looked for.
 - A row that's longer than 30 bytes, and worded like an earlier one, is written as "rep row N".
 - A row ends with its stitch count only if it changes the count.
+- Only a stitch that's worked as `BO` brings the note on binding off. One with a name of its own
+  doesn't, even if it makes no stitch, and nor does a BO that ends a round before another begins.

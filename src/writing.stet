@@ -1,4 +1,5 @@
 // Puts a pattern into the words that knitters use.
+import ./bind_offs
 import ./counts { Count }
 import ./groups { Group, Run }
 import ./instructions
@@ -9,8 +10,12 @@ import ./stitches { Stitch }
 
 const longest_restated_row = 30
 
+const bind_off_note = "Note: BO counts only the sts bound off. "
+  + "The st left on the right needle is counted in the sts that follow.\n"
+
 pub fn write(title: Text?, knitted: Pattern, sizing: Sizing) -> Text {
   var page = if title is some(text) { "{text}\n\n" } else { "" }
+  if bind_offs.needs_note(knitted, sizing) { page += bind_off_note }
   page += "Cast on {cast_on_text(counts.uses(knitted.rows[0].worked), sizing)}.\n"
   if knitted.method == :circular { page += "Join to work in the round.\n" }
 

@@ -1,0 +1,83 @@
+// Binding off leaves a stitch on the right needle. If the row goes on, the knitter has to be told
+// how that one is counted.
+import ./pattern { Pattern }
+import ./reading { WorkedRow }
+import ./sizes { Sizing }
+import ./stitches { Standard, Stitch, Times }
+
+// A BO has a stitch other than BO somewhere after it.
+pub spec fn goes_on(worked: [Stitch]) -> Bool {
+  any i, stitch in worked {
+    stitch.name == "BO" and any j, later in worked { j > i and later.name != "BO" }
+  }
+}
+
+pub spec fn needs_note_at(knitted: Pattern, repeats: Times) -> Bool {
+  any row in knitted.rows { goes_on(row.worked.in_full(repeats)) }
+}
+
+pub fn needs_note(knitted: Pattern, sizing: Sizing) -> Bool {
+  claim result == match sizing {
+    :repeats(repeats) => needs_note_at(knitted, repeats)
+    :every_size => any repeats: Times { needs_note_at(knitted, repeats) }
+  }
+
+  // If any size needs the note, two repeats do.
+  repeats: Times = match sizing {
+    :repeats(times) => times
+    :every_size => 2
+  }
+
+  knitted.rows.any(row => row_goes_on(row.worked, repeats))
+}
+
+fn row_goes_on(row: WorkedRow, repeats: Times) -> Bool {
+  claim result == goes_on(row.in_full(repeats))
+
+  // A second repeat puts the start of the frame after its end, and a third adds nothing new.
+  frames = row.repeat.map(is_bind_off).repeat(min(repeats, 2))
+  bound_off = row.before.map(is_bind_off) + frames + row.after.map(is_bind_off)
+
+  proof two_repeats_decide(row, repeats)
+  prove bound_off == row.in_full(min(repeats, 2)).map(is_bind_off)
+
+  // In a sorted row, the bind-offs come last.
+  not bound_off.is_sorted()
+}
+
+fn is_bind_off(stitch: Stitch) -> Bool { stitch.name == Standard.bind_off.written }
+
+// Working the first and then the second puts a stitch other than BO after a BO.
+spec fn goes_on_across(first: [Stitch], second: [Stitch]) -> Bool {
+  first.any(stitch => stitch.name == "BO") and second.any(stitch => stitch.name != "BO")
+}
+
+proof fn two_repeats_decide(row: WorkedRow, repeats: Times) {
+  claim goes_on(row.in_full(repeats)) == goes_on(row.in_full(min(repeats, 2)))
+
+  if repeats > 2 {
+    goes_on_when_repeated(row.repeat, repeats)
+    goes_on_when_joined(row.before, row.repeat.repeat(repeats))
+    goes_on_when_joined(row.before + row.repeat.repeat(repeats), row.after)
+    goes_on_when_repeated(row.repeat, 2)
+    goes_on_when_joined(row.before, row.repeat.repeat(2))
+    goes_on_when_joined(row.before + row.repeat.repeat(2), row.after)
+  }
+}
+
+proof fn goes_on_when_joined(first: [Stitch], second: [Stitch]) {
+  claim goes_on(first + second)
+    == (goes_on(first) or goes_on(second) or goes_on_across(first, second))
+}
+
+proof fn goes_on_when_repeated(frame: [Stitch], times: Int) {
+  require times >= 1
+  decreases times
+  claim goes_on(frame.repeat(times))
+    == (goes_on(frame) or times > 1 and goes_on_across(frame, frame))
+
+  if times > 1 {
+    goes_on_when_repeated(frame, times - 1)
+    goes_on_when_joined(frame.repeat(times - 1), frame)
+  }
+}
