@@ -223,6 +223,45 @@ test "a row that only ends by binding off needs no note" with scenarios {
   })
 }
 
+const no_cast_on = "uses no stitches: leave the cast-on out of the chart, and start with the first "
+  + "row that's worked"
+
+test "a chart that draws its own cast-on is refused, whatever the size" with scenarios {
+  with_tool(() => {
+    size = each("", "--repeats 1", "--repeats 3", "--width 4")
+    expect run_command("--circular {size}", input: "{edging_key}....\ncccc\n")
+      == refused("stdin:9: round 1 {no_cast_on}\n  cccc")
+    expect run_command(size, input: "{edging_key}.|..|.\nO|OO|O\n")
+      == refused("stdin:9: row 1 {no_cast_on}\n  O|OO|O")
+  })
+}
+
+test "one stitch is enough for row 1, and a later row needs none" with scenarios {
+  with_tool(() => {
+    expect run_command("--repeats 3", input: "{edging_key}.|..|.\n.|cc|.\n") == printed("""
+      Cast on 2 sts.
+      Row 1 (RS): k1, CO6, k1. (8 sts)
+      Row 2 (WS): p8.
+      """)
+    expect run_command("", input: "{edging_key}cc\nb\n") == printed("""
+      Cast on 1 st.
+      Row 1 (RS): BO1. (0 sts)
+      Row 2 (WS): CO2. (2 sts)
+      """)
+  })
+}
+
+test "a chart's other faults are reported before its cast-on" with scenarios {
+  with_tool(() => {
+    expect run_command("", input: "{edging_key}.?\ncc\n")
+      == refused("stdin:8: `?` isn't in the legend\n  .?")
+    expect run_command("", input: "legend:\nc = CO\n^ = sk2p\nchart:\n^\nccc\n").stderr
+      .starts_with("stdin:5: row 2 is worked from the wrong side")
+    expect run_command("", input: "{edging_key}...\ncc\n")
+      == refused("stdin:8: row 2 uses 3 sts, but row 1 leaves 2 sts\n  ...\n  cc")
+  })
+}
+
 test "the largest width doesn't overflow" with scenarios {
   with_tool(() => {
     expect run_command("-w 9223372036854775807", input: "legend:\nV = kfb\nchart:\n|V|")
