@@ -255,7 +255,9 @@ fn cast_on(line: Str, size: Int?) -> Int {
     if examples != "{widths}, ...)" { panic("{line} should list {widths}") }
   }
 
-  count_at(count, size)
+  width = count_at(count, size)
+  if width == 0 { panic("{line} leaves nothing to knit") }
+  width
 }
 
 // The one number that a count stands for at this size.

@@ -2,6 +2,7 @@
 import ./chart { Chart, Line, Side }
 import ./counts { Count }
 import ./reading { NoWrongSide, WorkedRow }
+import ./stitches { Times }
 
 pub table Method | row: Str | short_row: Str {
   flat           | "row"    | "Row"
@@ -12,6 +13,8 @@ pub data PatternRow { side: Side, worked: WorkedRow, source: Line }
 
 pub type Pattern { pub readonly method: Method, pub readonly rows: List<PatternRow> }
   claim @rows.size > 0
+  // There's something to cast on, at any size.
+  claim every repeats: Times { counts.uses_at(@rows[0].worked, repeats) > 0 }
   // No row runs out of stitches or has any left over, at any size.
   claim every i in 1..@rows.size { counts.follows(@rows[i - 1].worked, @rows[i].worked) }
 
