@@ -9,9 +9,6 @@
   expand to exactly the charted row. Some books leave them out. To get that, don't draw them.
 - **Is a chart wrong if its rows only agree at one width?** It is, even when that width is the one
   requested, since its frame must be misplaced.
-- **May a chart draw its own cast-on row?** A row 1 that's all `CO` is worked like any other, so the
-  page says "Cast on 0 sts", joins a round before there is one, and takes no `--width`. That row could
-  be taken as the cast-on, or refused.
 - **Does the margin that a row's number is in mean anything?** It doesn't. In many books a 1 on the
   left means that row 1 is a wrong-side row, but here only `first row: wrong side` does.
 - **Must a wide symbol have a column for each stitch?** It needn't, so `<> = 2/2 RC` uses 4 stitches
@@ -30,6 +27,7 @@
 5. A repeat never cuts through a wide symbol.
 6. I get exactly the width that I asked for, or I'm told that the chart can't make it.
 7. If a stitch follows a bind-off in any row that I'm to work, the page tells me how to count it.
+8. I'm never told to cast on no stitches.
 
 ## Other rules that a user would notice
 - Every row works its frame the same number of times, and at least once.
@@ -37,6 +35,7 @@
 - A chart with no stitches in any frame has one size, and any other is refused.
 - If a row's frame uses no stitches, "to end" would mean nothing, so a size has to be given. If that
   is row 1, the size has to be `--repeats`.
+- A row after the first may use no stitches at all, once they've all been bound off.
 - `first row: wrong side` is ignored in circular work.
 - The names of standard stitches and cables are read in any case, and written in their usual one.
   Other names are kept as they are, so `MB` and `mb` are two stitches.
@@ -47,7 +46,8 @@
 - A line that isn't blank is refused if it has a control character other than a tab, or a mark that
   changes the direction of text, since it might be printed.
 - Only the first mistake in a chart's text, or stitch with no wrong side, is reported. If there's
-  none, every mismatch is.
+  none, every mismatch is. After those comes a row 1 that uses no stitches, and then the size. But
+  `--width 0` or `--repeats 0` is a wrong option, and is refused before the chart is read.
 - The written repeat is the frame's shortest motif, and takes in any copies of it on either side.
 - Apart from the frame, no group of more than 256 stitches is looked for.
 - A row that's longer than 30 bytes, and worded like an earlier one, is written as "rep row N".

@@ -152,7 +152,8 @@ pub fn charted_stitches(
   fabric
 }
 
-// What a knitter has to be told about each row that doesn't use what the last one left.
+// What a knitter has to be told about each row that doesn't use what the last one left, or else
+// about a first row that uses nothing.
 pub fn complaints(rows: [Row], last_line: Int, word: Str) -> List<Text> {
   var found = List<Text>()
   for index in 1..rows.size {
@@ -173,6 +174,14 @@ pub fn complaints(rows: [Row], last_line: Int, word: Str) -> List<Text> {
       "f:{last_line - index}: {word} {index + 1} uses {counts[0]}, "
         + "but {word} {index} leaves {counts[1]}\n"
         + "  {row_line(row, index + 1)}\n  {row_line(below, index)}"
+    )
+  }
+
+  first = rows[0]
+  if found.is_empty() and (first.left + first.frame + first.right).all(square => square.uses == 0) {
+    found.push(
+      "f:{last_line}: {word} 1 uses no stitches: leave the cast-on out of the chart, "
+        + "and start with the first row that's worked\n  {row_line(first, 1)}"
     )
   }
 

@@ -297,13 +297,21 @@ test "a size that the chart can't make is refused" with scenarios {
 }
 
 // Has the model knitter follow the printed words, which the proofs stop short of. Each way to ask
-// for a size has to make the chart, or else be refused for the reason that NOTES.md gives.
+// for a size has to make the chart, or else be refused for the reason that the docs give.
 fn check_knitting(rows: [Row], repeats: Times, method: Method, starts_on_wrong_side: Bool) {
   text = knitter.chart_text(rows, starts_on_wrong_side)
   has_frame = rows.any(row => knitter.has_stitch(row.frame))
   size: Times = if has_frame { repeats } else { 1 }
   charted = knitter.charted_stitches(rows, size, method == :circular, starts_on_wrong_side)
   width = knitter.used(charted[0].stitches)
+  if width == 0 {
+    requests: List<Request?> = [none, some(:width(repeats)), some(:repeats(repeats))]
+    for request in requests {
+      expect write_out(text, method, request) fails :nothing_to_cast_on(_)
+    }
+
+    return
+  }
 
   sized_page = write_out(text, method, :repeats(size))
   expect knitter.knit(sized_page) == charted
@@ -313,8 +321,8 @@ fn check_knitting(rows: [Row], repeats: Times, method: Method, starts_on_wrong_s
   }
 
   if has_frame and rows[0].frame.all(square => square.uses == 0) {
-    expect write_out(text, method, :width(max(width, 1))) fails :needs_repeats
-  } else if width > 0 {
+    expect write_out(text, method, :width(width)) fails :needs_repeats
+  } else {
     expect write_out(text, method, :width(width)) == sized_page
   }
 

@@ -24,6 +24,7 @@ pub data Mismatch { number: Int, used: Count, left: Count, source: Line, previou
 pub type PatternError =
   | irreversible(number: Int, source: Line, NoWrongSide)
   | mismatches(List<Mismatch>)
+  | nothing_to_cast_on(source: Line)  // Row 1 uses no stitches.
 
 // The side that faces the knitter in a row. `index` is 0 for row 1.
 pub fn side_of(index: Size, method: Method, first_side: Side) -> Side {
@@ -79,6 +80,10 @@ pub spec fn lists_mismatches(found: [Mismatch], rows: [PatternRow]) -> Bool {
     }
 }
 
+pub spec fn all_fit(rows: [PatternRow]) -> Bool {
+  every i in 1..rows.size { counts.follows(rows[i - 1].worked, rows[i].worked) }
+}
+
 pub fn follow(charted: Chart, method: Method) -> Pattern {
   claim if succeeds {
     result.method == method and result.rows.size == charted.rows.size
@@ -93,10 +98,18 @@ pub fn follow(charted: Chart, method: Method) -> Pattern {
     every i in 0..charted.rows.size { not is_irreversible(charted, i, method) }
   }
 
-  // A chart whose rows can all be read is only refused if one of them doesn't fit.
+  // A chart whose rows can all be read is only refused if one of them doesn't fit, or if row 1 uses
+  // no stitches.
   claim if read_rows(charted, method) returns readings {
-    succeeds
-      == every i in 1..readings.size { counts.follows(readings[i - 1].worked, readings[i].worked) }
+    succeeds == (all_fit(readings) and counts.uses_at(readings[0].worked, 1) > 0)
+  }
+
+  // The chart's other faults are reported first, and no size would have given it a cast-on.
+  claim if fails PatternError.nothing_to_cast_on(line) {
+    read_rows(charted, method) returns readings
+      and all_fit(readings)
+      and line == charted.rows[0].source
+      and every repeats: Times { counts.uses_at(readings[0].worked, repeats) == 0 }
   }
 
   claim if fails PatternError.mismatches(found) {
@@ -112,6 +125,7 @@ pub fn follow(charted: Chart, method: Method) -> Pattern {
   rows = read_rows(charted, method)
   mismatches = find_mismatches(rows)
   if not mismatches.is_empty() { fail PatternError.mismatches(mismatches) }
+  if counts.uses(rows[0].worked).at(1) == 0 { fail PatternError.nothing_to_cast_on(rows[0].source) }
   Pattern { method, rows }
 }
 

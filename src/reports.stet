@@ -28,6 +28,12 @@ pub fn pattern_error(file: Str, method: Method, error: PatternError) -> Text {
         + "wrong-side form: add `, wrong side NAME` to it in the legend",
     )
     :mismatches(found) => found.map(mismatch => mismatch_text(file, method, mismatch)).join("\n")
+    :nothing_to_cast_on(line) => at_line(
+      file,
+      line,
+      "{method.row} 1 uses no stitches: leave the cast-on out of the chart, and start with the "
+        + "first row that's worked",
+    )
   }
 }
 
