@@ -1,22 +1,5 @@
 # Notes
 
-## Open questions about the spec
-- **What does a chart look like?** The spec gives no format. It's a text file with the legend above
-  the rows, and a `|` on each side of the repeat.
-- **What is a width?** It's the number of stitches to cast on, and not a length, which would need a
-  gauge. A width that the chart can't make is refused, and never rounded.
-- **Are the stitches outside the frame worked in the round?** They are, since instructions have to
-  expand to exactly the charted row. Some books leave them out. To get that, don't draw them.
-- **Is a chart wrong if its rows only agree at one width?** It is, even when that width is the one
-  requested, since its frame must be misplaced.
-- **Does the margin that a row's number is in mean anything?** It doesn't. In many books a 1 on the
-  left means that row 1 is a wrong-side row, but here only `first row: wrong side` does.
-- **Must a wide symbol have a column for each stitch?** It needn't, so `<> = 2/2 RC` uses 4 stitches
-  and `.. = k` uses 1. Refusing those would catch slips, but also some ways of drawing a chart.
-- **Is there a largest legend, or a longest name?** There isn't. Time grows with the square of the
-  legend (12 s for 16,000 symbols), and memory with the squares times the length of their names
-  (600 MB for 20,000 squares with a 10,000-letter name). Charts from strangers would need limits.
-
 ## Rules that must always hold
 1. I never run out of stitches in a row, or have any left over. If the chart would make me, I'm shown
    where, and get no instructions.
@@ -31,6 +14,11 @@
 
 ## Other rules that a user would notice
 - Every row works its frame the same number of times, and at least once.
+- Stitches outside the frame are worked in the round too.
+- A chart whose rows agree at only one width is refused, even if that width is the one requested.
+- The margin that a row's number is in means nothing. Only `first row: wrong side` turns row 1 over.
+- A wide symbol needn't have a column for each stitch, so `<> = 2/2 RC` uses 4 and `.. = k` uses 1.
+- There's no limit on the size of a legend or of a name.
 - A row needs at least one stitch. Rows needn't have the same number of squares.
 - A chart with no stitches in any frame has one size, and any other is refused.
 - If a row's frame uses no stitches, "to end" would mean nothing, so a size has to be given. If that
