@@ -22,7 +22,7 @@ pub fn needs_note(knitted: Pattern, sizing: Sizing) -> Bool {
     :every_size => any repeats: Times { needs_note_at(knitted, repeats) }
   }
 
-  // If any size needs the note, two repeats do.
+  proof two_repeats_cover_all(knitted)
   repeats: Times = match sizing {
     :repeats(times) => times
     :every_size => 2
@@ -52,17 +52,29 @@ spec fn goes_on_across(first: [Stitch], second: [Stitch]) -> Bool {
   first.any(stitch => stitch.name == "BO") and second.any(stitch => stitch.name != "BO")
 }
 
-proof fn two_repeats_decide(row: WorkedRow, repeats: Times) {
-  claim goes_on(row.in_full(repeats)) == goes_on(row.in_full(min(repeats, 2)))
-
-  if repeats > 2 {
-    goes_on_when_repeated(row.repeat, repeats)
-    goes_on_when_joined(row.before, row.repeat.repeat(repeats))
-    goes_on_when_joined(row.before + row.repeat.repeat(repeats), row.after)
-    goes_on_when_repeated(row.repeat, 2)
-    goes_on_when_joined(row.before, row.repeat.repeat(2))
-    goes_on_when_joined(row.before + row.repeat.repeat(2), row.after)
+// If any size needs the note, two repeats do.
+proof fn two_repeats_cover_all(knitted: Pattern) {
+  claim every repeats: Times {
+    if needs_note_at(knitted, repeats) { needs_note_at(knitted, 2) }
+  } by {
+    prove every row in knitted.rows {
+      if goes_on(row.worked.in_full(repeats)) { goes_on(row.worked.in_full(2)) }
+    } by {
+      two_repeats_decide(row.worked, repeats)
+    }
   }
+}
+
+proof fn two_repeats_decide(row: WorkedRow, repeats: Times) {
+  claim if repeats > 1 { goes_on(row.in_full(repeats)) == goes_on(row.in_full(2)) }
+  claim if goes_on(row.in_full(repeats)) { goes_on(row.in_full(2)) }
+
+  goes_on_when_repeated(row.repeat, repeats)
+  goes_on_when_joined(row.before, row.repeat.repeat(repeats))
+  goes_on_when_joined(row.before + row.repeat.repeat(repeats), row.after)
+  goes_on_when_repeated(row.repeat, 2)
+  goes_on_when_joined(row.before, row.repeat.repeat(2))
+  goes_on_when_joined(row.before + row.repeat.repeat(2), row.after)
 }
 
 proof fn goes_on_when_joined(first: [Stitch], second: [Stitch]) {
