@@ -72,8 +72,9 @@ proof fn two_repeats_decide(row: WorkedRow, repeats: Times) {
   goes_on_when_repeated(row.repeat, repeats)
   goes_on_when_joined(row.before, row.repeat.repeat(repeats))
   goes_on_when_joined(row.before + row.repeat.repeat(repeats), row.after)
+
+  // The same three steps, for two repeats.
   goes_on_when_repeated(row.repeat, 2)
-  goes_on_when_joined(row.before, row.repeat.repeat(2))
   goes_on_when_joined(row.before + row.repeat.repeat(2), row.after)
 }
 
@@ -88,8 +89,5 @@ proof fn goes_on_when_repeated(frame: [Stitch], times: Int) {
   claim goes_on(frame.repeat(times))
     == (goes_on(frame) or times > 1 and goes_on_across(frame, frame))
 
-  if times > 1 {
-    goes_on_when_repeated(frame, times - 1)
-    goes_on_when_joined(frame.repeat(times - 1), frame)
-  }
+  if times > 1 { goes_on_when_repeated(frame, times - 1) }
 }

@@ -164,6 +164,7 @@ fn find_mismatches(rows: [PatternRow]) -> List<Mismatch> {
 
   var mismatches = List<Mismatch>()
   for index in 1..rows.size {
+    // Each row so far fits, or has been listed.
     invariant every i in 1..index {
       counts.follows(rows[i - 1].worked, rows[i].worked)
         or any mismatch in mismatches { mismatch.number == i + 1 }
