@@ -30,3 +30,10 @@ printf 'Cast on 1000000 sts.\nRow 1 (RS): [p2, k2] 250000 times.\n' | diff - out
 "$PROGRAM" tall --width 2000000000002 > out
 grep -qxF 'Row 1 (RS): k1, [p1, k1] 1000000000000 times, p1.' out
 test "$(tail -n 1 out)" = 'Row 100000 (WS): rep row 1.'
+
+# Only the last of many rows binds off, and only the next repeat puts a stitch after it.
+{ printf 'legend:\n. = k\nb = BO\nchart:\n|b.|\n'; copies 99999 '|..|\n'; } > edged
+"$PROGRAM" edged --circular --repeats 1000000000000 > out
+head -n 1 out | grep -q '^Note: BO counts only '
+"$PROGRAM" edged --circular --repeats 1 > out
+test "$(head -n 1 out)" = 'Cast on 2 sts.'
