@@ -73,7 +73,7 @@ proof fn two_repeats_decide(row: WorkedRow, repeats: Times) {
   goes_on_when_joined(row.before, row.repeat.repeat(repeats))
   goes_on_when_joined(row.before + row.repeat.repeat(repeats), row.after)
 
-  // The same three steps, for two repeats.
+  // Two repeats have the same parts, and the same pairs of them.
   goes_on_when_repeated(row.repeat, 2)
   goes_on_when_joined(row.before + row.repeat.repeat(2), row.after)
 }
