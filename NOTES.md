@@ -1,5 +1,10 @@
 # Notes
 
+## Open questions
+- Is it a double yo if one drawn round ends with a yo and the next starts with one? They're worked one
+  straight after the other, and a plain round above would start in the second. So it's taken to be
+  one, and that plain round is refused. In flat work the turn comes between them, so it isn't.
+
 ## Rules that must always hold
 1. I never run out of stitches in a row, or have any left over. If the chart would make me, I'm shown
    where, and get no instructions.
@@ -11,6 +16,9 @@
 6. I get exactly the width that I asked for, or I'm told that the chart can't make it.
 7. If a stitch follows a bind-off in any row that I'm to work, the page tells me how to count it.
 8. I'm never told to cast on no stitches.
+9. The page for a chart with plain rows is, word for word, the one I'd get by drawing them all myself.
+10. A plain row never changes the stitch count, and every drawn row keeps its number.
+11. No plain row has me work into a double yo.
 
 ## Other rules that a user would notice
 - Every row works its frame the same number of times, and at least once.
@@ -24,7 +32,7 @@
 - If a row's frame uses no stitches, "to end" would mean nothing, so a size has to be given. If that
   is row 1, the size has to be `--repeats`.
 - A row after the first may use no stitches at all, once they've all been bound off.
-- `first row: wrong side` is ignored in circular work.
+- In circular work, `first row: wrong side` only chooses which rounds are plain.
 - The names of standard stitches and cables are read in any case, and written in their usual one.
   Other names are kept as they are, so `MB` and `mb` are two stitches.
 - One name has one pair of counts, on either side of the work, and each count is at most 65,535.
@@ -34,11 +42,20 @@
 - A line that isn't blank is refused if it has a control character other than a tab, or a mark that
   changes the direction of text, since it might be printed.
 - Only the first mistake in a chart's text, or stitch with no wrong side, is reported. If there's
-  none, every mismatch is. After those comes a row 1 that uses no stitches, and then the size. But
-  `--width 0` or `--repeats 0` is a wrong option, and is refused before the chart is read.
+  none, every mismatch is. After those comes a row 1 that uses no stitches, then the lowest plain row
+  that can't be written, and then the size. But `--width 0` or `--repeats 0` is a wrong option, and
+  is refused before the chart is read.
 - The written repeat is the frame's shortest motif, and takes in any copies of it on either side.
 - Apart from the frame, no group of more than 256 stitches is looked for.
 - A row that's longer than 30 bytes, and worded like an earlier one, is written as "rep row N".
 - A row ends with its stitch count only if it changes the count.
 - Only a stitch that's worked as `BO` brings the note on binding off. One with a name of its own
   doesn't, even if it makes no stitch, and nor does a BO that ends a round before another begins.
+- `garter edge:` may come before or after `plain rows:`. That it's alone is only reported if the other
+  settings can be read.
+- A plain row is made of the standard k and p, even if the legend has neither, or gives them another
+  wrong side.
+- A row with a number in both margins has the same one in each, even where two numbers would do.
+- Only a stitch that's worked as `yo` can be half of a double yo. One with a name of its own can't,
+  even if it makes two stitches. A yo at each end of one round isn't a double yo.
+- A garter edge in the frame is refused even with `plain rows: garter`, where it would change nothing.
