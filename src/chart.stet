@@ -10,7 +10,9 @@ pub table Side | abbreviation: Str {
 
 // A line of the file, which is kept so that a problem can be shown.
 pub data Line { number: Int, text: Text }
-pub data ChartRow { drawn: DrawnRow, source: Line }
+
+pub type RowNumber = Int where it >= 1
+pub data ChartRow { number: RowNumber, drawn: DrawnRow, source: Line }
 
 // `rows` starts with row 1, which is the last in the file.
 pub data Chart { title: Text?, first_side: Side, rows: List<ChartRow> } where rows.size > 0
@@ -65,11 +67,9 @@ pub fn parse(text: Str) -> Chart {
 
   var chart_rows = List<ChartRow>()
   for line in reverse row_lines {
-    drawn = rows.parse(line.text, chart_rows.size + 1, key) catch e {
-      fail ChartError.in_line(line, :in_row(e))
-    }
-
-    chart_rows.push(ChartRow { drawn, source: line })
+    number = chart_rows.size + 1
+    drawn = rows.parse(line.text, number, key) catch e { fail ChartError.in_line(line, :in_row(e)) }
+    chart_rows.push(ChartRow { number, drawn, source: line })
   }
 
   Chart { title: settings.title, first_side: settings.first_side else :right, rows: chart_rows }

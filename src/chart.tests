@@ -17,6 +17,7 @@ test "a chart's rows are read from the bottom up" {
   chart = parse(each(sample, "\u{feff}" + sample.replace("\n", "\r\n")))
   expect chart.title == "Dots: a sampler"
   expect chart.first_side == :wrong
+  expect chart.rows.map(row => row.number) == [1, 2]
   expect chart.rows.map(row => row.source.number) == [12, 10]
   expect chart.rows.map(row => row.drawn.left[0].drawing) == [".", "#"]
 }

@@ -1,5 +1,5 @@
 // A chart that has been followed from row to row, and so can be knitted.
-import ./chart { Chart, Line, Side }
+import ./chart { Chart, Line, RowNumber, Side }
 import ./counts { Count }
 import ./reading { NoWrongSide, WorkedRow }
 import ./stitches { Times }
@@ -9,7 +9,7 @@ pub table Method | row: Str | short_row: Str {
   circular       | "round"  | "Rnd"
 }
 
-pub data PatternRow { side: Side, worked: WorkedRow, source: Line }
+pub data PatternRow { number: RowNumber, side: Side, worked: WorkedRow, source: Line }
 
 pub type Pattern { pub readonly method: Method, pub readonly rows: List<PatternRow> }
   claim @rows.size > 0
@@ -18,8 +18,15 @@ pub type Pattern { pub readonly method: Method, pub readonly rows: List<PatternR
   // No row runs out of stitches or has any left over, at any size.
   claim every i in 1..@rows.size { counts.follows(@rows[i - 1].worked, @rows[i].worked) }
 
-// Row `number` doesn't use the stitches that the one before it leaves.
-pub data Mismatch { number: Int, used: Count, left: Count, source: Line, previous: Line }
+// Row `number` doesn't use the stitches that the one drawn below it leaves.
+pub data Mismatch {
+  number: Int,
+  previous_number: Int,
+  used: Count,
+  left: Count,
+  source: Line,
+  previous: Line,
+}
 
 pub type PatternError =
   | irreversible(number: Int, source: Line, NoWrongSide)
@@ -42,8 +49,9 @@ pub proof fn only_flat_work_is_turned(index: Size, next: Size, first_side: Side)
 // `row` is the chart's row at `index`, read from the side that faces the knitter.
 pub spec fn is_reading_of(row: PatternRow, charted: Chart, index: Size, method: Method) -> Bool {
   index < charted.rows.size
+    and row.number == charted.rows[index].number
     and row.source == charted.rows[index].source
-    and row.side == side_of(index, method, charted.first_side)
+    and row.side == side_of(row.number - 1, method, charted.first_side)
     and reading.shows(row.worked, charted.rows[index].drawn, row.side)
 }
 
@@ -52,18 +60,16 @@ pub spec fn is_irreversible(charted: Chart, index: Int, method: Method) -> Bool 
   if not 0 <= index < charted.rows.size { return false }
 
   drawn = charted.rows[index].drawn
-  side_of(index, method, charted.first_side) == :wrong
+  side_of(charted.rows[index].number - 1, method, charted.first_side) == :wrong
     and (drawn.left + drawn.frame + drawn.right).any(symbol => symbol.meaning is :stitch(_, none))
 }
 
-// The mismatch names a row that doesn't fit. Its lines are those of that row and the one before,
-// and its counts are what they use and leave at every size.
-pub spec fn is_mismatch_in(mismatch: Mismatch, rows: [PatternRow]) -> Bool {
-  if not 2 <= mismatch.number <= rows.size { return false }
-
-  previous = rows[mismatch.number - 2]
-  row = rows[mismatch.number - 1]
+// The row doesn't fit the previous one. The mismatch has their numbers and lines, and its counts
+// are what they use and leave at every size.
+pub spec fn is_mismatch_of(mismatch: Mismatch, previous: PatternRow, row: PatternRow) -> Bool {
   not counts.follows(previous.worked, row.worked)
+    and mismatch.number == row.number
+    and mismatch.previous_number == previous.number
     and mismatch.source == row.source
     and mismatch.previous == previous.source
     and counts.is_use_of(mismatch.used, row.worked)
@@ -72,11 +78,13 @@ pub spec fn is_mismatch_in(mismatch: Mismatch, rows: [PatternRow]) -> Bool {
 
 // Every row that doesn't fit is listed once, from the bottom up, and no other row is.
 pub spec fn lists_mismatches(found: [Mismatch], rows: [PatternRow]) -> Bool {
-  (every mismatch in found { is_mismatch_in(mismatch, rows) })
+  (every mismatch in found {
+    any i in 1..rows.size { is_mismatch_of(mismatch, rows[i - 1], rows[i]) }
+  })
     and (every i in 1..found.size { found[i - 1].number < found[i].number })
     and every i in 1..rows.size {
       counts.follows(rows[i - 1].worked, rows[i].worked)
-        or any mismatch in found { mismatch.number == i + 1 }
+        or any mismatch in found { mismatch.number == rows[i].number }
     }
 }
 
@@ -119,7 +127,9 @@ pub fn follow(charted: Chart, method: Method) -> Pattern {
   }
 
   claim if fails PatternError.irreversible(number, line, _) {
-    is_irreversible(charted, number - 1, method) and line == charted.rows[number - 1].source
+    any i, row in charted.rows {
+      is_irreversible(charted, i, method) and number == row.number and line == row.source
+    }
   }
 
   rows = read_rows(charted, method)
@@ -137,9 +147,9 @@ fn read_rows(charted: Chart, method: Method) -> List<PatternRow> {
 
   // A row can always be read, unless it has a stitch with no wrong-side form on the wrong side.
   claim if fails {
-    fails PatternError.irreversible(number, line, _)
-      and is_irreversible(charted, number - 1, method)
-      and line == charted.rows[number - 1].source
+    fails PatternError.irreversible(number, line, _) and any i, row in charted.rows {
+      is_irreversible(charted, i, method) and number == row.number and line == row.source
+    }
   }
 
   claim if succeeds {
@@ -147,13 +157,13 @@ fn read_rows(charted: Chart, method: Method) -> List<PatternRow> {
   }
 
   var rows = List<PatternRow>()
-  for index, row in charted.rows {
-    side = side_of(index, method, charted.first_side)
+  for row in charted.rows {
+    side = side_of(row.number - 1, method, charted.first_side)
     worked = reading.read_row(row.drawn, side) catch e {
-      fail PatternError.irreversible(index + 1, row.source, e)
+      fail PatternError.irreversible(row.number, row.source, e)
     }
 
-    rows.push(PatternRow { side, worked, source: row.source })
+    rows.push(PatternRow { number: row.number, side, worked, source: row.source })
   }
 
   rows
@@ -167,14 +177,15 @@ fn find_mismatches(rows: [PatternRow]) -> List<Mismatch> {
     // Each row so far fits, or has been listed.
     invariant every i in 1..index {
       counts.follows(rows[i - 1].worked, rows[i].worked)
-        or any mismatch in mismatches { mismatch.number == i + 1 }
+        or any mismatch in mismatches { mismatch.number == rows[i].number }
     }
 
     previous = rows[index - 1]
     row = rows[index]
     if counts.can_follow(previous.worked, row.worked) { continue }
     mismatches.push(Mismatch {
-      number: index + 1,
+      number: row.number,
+      previous_number: previous.number,
       used: counts.uses(row.worked),
       left: counts.makes(previous.worked),
       source: row.source,

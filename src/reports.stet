@@ -68,7 +68,7 @@ fn at_line(file: Str, line: Line, message: Str) -> Text {
 fn mismatch_text(file: Str, method: Method, mismatch: Mismatch) -> Text {
   is_framed = mismatch.used.per_repeat > 0 or mismatch.left.per_repeat > 0
   message = "{method.row} {mismatch.number} uses {count_text(mismatch.used, is_framed)}, "
-    + "but {method.row} {mismatch.number - 1} leaves {count_text(mismatch.left, is_framed)}"
+    + "but {method.row} {mismatch.previous_number} leaves {count_text(mismatch.left, is_framed)}"
   "{at_line(file, mismatch.source, message)}\n  {mismatch.previous.text}"
 }
 
