@@ -14,8 +14,18 @@ pub data Line { number: Int, text: Text }
 pub type RowNumber = Int where it >= 1
 pub data ChartRow { number: RowNumber, drawn: DrawnRow, source: Line }
 
-// `rows` starts with row 1, which is the last in the file.
-pub data Chart { title: Text?, first_side: Side, rows: List<ChartRow> } where rows.size > 0
+// What to work in the rows that a chart leaves out.
+pub type Style = stockinette | garter
+pub data PlainRows { style: Style }
+
+// `rows` has the rows that are drawn. It starts with row 1, which is the last in the file.
+pub data Chart { title: Text?, first_side: Side, plain: PlainRows?, rows: List<ChartRow> }
+  where rows.size > 0
+
+// Whether the row with this number is plain, unless it's drawn.
+pub fn would_be_plain(number: RowNumber, plain: PlainRows?, first_side: Side) -> Bool {
+  plain is not none and number > 1 and (number % 2 == 0) == (first_side == :right)
+}
 
 pub type ChartError = missing_heading(Text) | no_rows | in_line(Line, LineError)
 pub type LineError = control_character | bad_setting | in_legend(LegendError) | in_row(RowError)
@@ -23,8 +33,9 @@ pub type LineError = control_character | bad_setting | in_legend(LegendError) | 
 pub fn LineError.message(self) -> Text {
   match self {
     :control_character => "this line has a control character"
-    :bad_setting => "only comments, one `title: TEXT` and one `first row: right side` or "
-      + "`first row: wrong side` can come before `legend:`"
+    :bad_setting => "only comments, one `title: TEXT`, one `first row: right side` or "
+      + "`first row: wrong side`, and one `plain rows: stockinette` or `plain rows: garter` "
+      + "can come before `legend:`"
     :in_legend(error) => error.message()
     :in_row(error) => error.message()
   }
@@ -60,6 +71,9 @@ pub fn parse(text: Str) -> Chart {
     if not settings.set(unicode.trim(line.text)) { fail ChartError.in_line(line, :bad_setting) }
   }
 
+  first_side = settings.first_side else :right
+  plain = settings.style.map(style => PlainRows { style })
+
   var key = Legend()
   for line in legend_lines {
     key.add(line.text) catch e { fail ChartError.in_line(line, :in_legend(e)) }
@@ -67,12 +81,14 @@ pub fn parse(text: Str) -> Chart {
 
   var chart_rows = List<ChartRow>()
   for line in reverse row_lines {
-    number = chart_rows.size + 1
+    next = (chart_rows.last()?.number else 0) + 1
+    is_left_out = would_be_plain(next, plain, first_side) and not rows.is_numbered(line.text, next)
+    number = if is_left_out { next + 1 } else { next }
     drawn = rows.parse(line.text, number, key) catch e { fail ChartError.in_line(line, :in_row(e)) }
     chart_rows.push(ChartRow { number, drawn, source: line })
   }
 
-  Chart { title: settings.title, first_side: settings.first_side else :right, rows: chart_rows }
+  Chart { title: settings.title, first_side, plain, rows: chart_rows }
 }
 
 // Returns the lines that aren't blank. Their text may be printed, so it has to be safe to print.
@@ -109,7 +125,7 @@ fn is_heading(line: Line, heading: Str) -> Bool {
   unicode.trim(line.text).equals_no_case_ascii(heading)
 }
 
-data Settings { title: Text? = none, first_side: Side? = none }
+data Settings { title: Text? = none, first_side: Side? = none, style: Style? = none }
 
 // Returns false if the line is neither a comment nor a new setting. Comments are only allowed here,
 // since further down `#` may be a symbol.
@@ -122,6 +138,8 @@ fn Settings.set(edit self, line: Str) -> Bool {
     ("title", _) if @title is none and not value.is_empty() => @title = value
     ("first row", "right side") if @first_side is none => @first_side = :right
     ("first row", "wrong side") if @first_side is none => @first_side = :wrong
+    ("plain rows", "stockinette") if @style is none => @style = :stockinette
+    ("plain rows", "garter") if @style is none => @style = :garter
     else => return false
   }
 

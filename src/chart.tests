@@ -82,3 +82,52 @@ test "a mistake comes with its line" {
     :control_character,
   )
 }
+
+fn plain_in(settings: Str) -> PlainRows? { parse("{settings}\nlegend:\n. = k\nchart:\n.").plain }
+
+test plain_in {
+  "plain rows: stockinette" => PlainRows { style: :stockinette }
+  " Plain Rows:GARTER "     => PlainRows { style: :garter }
+  "# plain rows: garter"    => none
+}
+
+test "the plain rows have one style, which is a known one" {
+  styles = ["stockinette", "garter"]
+  expect plain_in("plain rows: {each(styles)}\nplain rows: {each(styles)}") fails :in_line(
+    Line { number: 2, .. },
+    :bad_setting,
+  )
+  expect plain_in(each("plain rows:", "plain rows: moss")) fails :in_line(_, :bad_setting)
+}
+
+// The numbers of a chart's rows, if it has plain ones. Its lines are listed from row 1 up.
+fn numbers_of(first_side: Str, lines: [Text]) -> List<Int> {
+  heading = "first row: {first_side} side\nplain rows: garter\nlegend:\n. = k\nchart:\n"
+  parse(heading + lines.reversed().join("\n")).rows.map(row => Int(row.number))
+}
+
+test numbers_of {
+  "right", [".", ".", "."]               => [1, 3, 5]
+  "right", [". 1", "3 .", "5 . 5"]       => [1, 3, 5]
+  "right", [".", "2 .", ".", ".", ". 6"] => [1, 2, 3, 5, 6]
+  "wrong", [".", ".", ".", "."]          => [1, 2, 4, 6]
+  "wrong", [".", ".", "3 . 3", "."]      => [1, 2, 3, 4]
+}
+
+test "only a plain row's number can be skipped" {
+  expect numbers_of("right", [". 2"]) fails :in_line(_, :in_row(:misnumbered("2", 1)))
+  expect numbers_of("wrong", [". 2"]) fails :in_line(_, :in_row(:misnumbered("2", 1)))
+  expect numbers_of("wrong", [".", ". 3"]) fails :in_line(_, :in_row(:misnumbered("3", 2)))
+  expect numbers_of("right", [".", ". {each(1, 4, 5)}"]) fails :in_line(
+    _,
+    :in_row(:misnumbered(_, 3)),
+  )
+  expect numbers_of("right", [".", ". 2", ". {each(2, 4)}"]) fails :in_line(
+    _,
+    :in_row(:misnumbered(_, 3)),
+  )
+  expect numbers_of("right", [".", each("2 . 3", "3 . 2")]) fails :in_line(
+    _,
+    :in_row(:misnumbered("3", 2)),
+  )
+}

@@ -39,7 +39,7 @@ pub spec fn is_yield_of(count: Count, row: WorkedRow) -> Bool {
 
 pub fn used_by(stitches: [Stitch]) -> Int { stitches.sum(stitch => Int(stitch.uses)) }
 
-fn made_by(stitches: [Stitch]) -> Int { stitches.sum(stitch => Int(stitch.makes)) }
+pub fn made_by(stitches: [Stitch]) -> Int { stitches.sum(stitch => Int(stitch.makes)) }
 
 pub fn uses(row: WorkedRow) -> Count {
   claim every repeats: Times {

@@ -262,6 +262,47 @@ test "a chart's other faults are reported before its cast-on" with scenarios {
   })
 }
 
+const lace_key =
+  "legend:\n. = k\n- = p\nO = yo\n/ = k2tog\n\\ = ssk\nA = sk2p\nx = no stitch\nchart:\n"
+
+test "the page has the plain rows that the chart leaves out" with scenarios {
+  with_tool(() => {
+    expect run_command(
+      "--circular --width 24",
+      input: "plain rows: garter\n{lace_key}| x/.. |\n| O/.. |\n",
+    )
+      == printed("""
+        Cast on 24 sts.
+        Join to work in the round.
+        Rnd 1: [k2, k2tog, yo] 6 times.
+        Rnd 2: p24.
+        Rnd 3: [k2, k2tog] 6 times. (18 sts)
+        Rnd 4: p18.
+        """)
+  })
+}
+
+test "a row that would be plain can be drawn, with its number" with scenarios {
+  with_tool(() => {
+    rows = ". | .... | .\n2 . | .-.. | .\n. | /OO\\ | .\n"
+    expect run_command("--repeats 3", input: "plain rows: stockinette\n{lace_key}{rows}")
+      == printed("""
+        Cast on 14 sts.
+        Row 1 (RS): k1, [ssk, (yo) twice, k2tog] 3 times, k1.
+        Row 2 (WS): p1, [p1, k1, p2] 3 times, p1.
+        Row 3 (RS): k14.
+        Row 4 (WS): p14.
+        """)
+  })
+}
+
+test "a mismatch across a plain row shows the two drawn rows" with scenarios {
+  with_tool(() => {
+    expect run_command("", input: "plain rows: stockinette\n{lace_key}.O/.. 3\n..O/.. 1\n")
+      == refused("stdin:11: row 3 uses 5 sts, but row 1 leaves 6 sts\n  .O/.. 3\n  ..O/.. 1")
+  })
+}
+
 test "the largest width doesn't overflow" with scenarios {
   with_tool(() => {
     expect run_command("-w 9223372036854775807", input: "legend:\nV = kfb\nchart:\n|V|")
@@ -509,7 +550,7 @@ test "a mistake in a chart is shown with its line" with scenarios {
       "stdin: there's no `legend:` line: a chart has `legend:` and its symbols, and then `chart:` and its rows"
     )
     expect run_command("", input: "size: 3\n{lace}") == refused("""
-      stdin:1: only comments, one `title: TEXT` and one `first row: right side` or `first row: wrong side` can come before `legend:`
+      stdin:1: only comments, one `title: TEXT`, one `first row: right side` or `first row: wrong side`, and one `plain rows: stockinette` or `plain rows: garter` can come before `legend:`
         size: 3
       """)
     expect run_command("", input: [0xff]) == refused("stdin: a chart has to be UTF-8 text")
@@ -540,7 +581,7 @@ test complaint {
   ". = k", ". ?"               => "f:5: `?` isn't in the legend"
   "<> = k", "<"                => "f:5: this row has the start of `<>`, but not the rest"
   ". = k", ". | ."             => "f:5: a frame needs one `|` on each side, with at least one square between them"
-  ". = k", ". 3\n. 1"          => "f:5: this is row 2, but it's numbered 3: draw every row, with row 1 at the bottom"
+  ". = k", ". 3\n. 1"          => "f:5: this is row 2, but it's numbered 3: draw every row, with row 1 at the bottom, unless `plain rows:` leaves it out"
   ". = k", ". 2\n. 1"          => "nothing"
 }
 

@@ -1,6 +1,7 @@
 // A chart that has been followed from row to row, and so can be knitted.
 import ./chart { Chart, Line, RowNumber, Side }
 import ./counts { Count }
+import ./plain { PlainError }
 import ./reading { NoWrongSide, WorkedRow }
 import ./stitches { Times }
 
@@ -9,6 +10,7 @@ pub table Method | row: Str | short_row: Str {
   circular       | "round"  | "Rnd"
 }
 
+// The source of a plain row is the line of the row below it.
 pub data PatternRow { number: RowNumber, side: Side, worked: WorkedRow, source: Line }
 
 pub type Pattern { pub readonly method: Method, pub readonly rows: List<PatternRow> }
@@ -32,6 +34,7 @@ pub type PatternError =
   | irreversible(number: Int, source: Line, NoWrongSide)
   | mismatches(List<Mismatch>)
   | nothing_to_cast_on(source: Line)  // Row 1 uses no stitches.
+  | unwritable(number: Int, below: Line, PlainError)
 
 // The side that faces the knitter in a row. `index` is 0 for row 1.
 pub fn side_of(index: Size, method: Method, first_side: Side) -> Side {
@@ -93,12 +96,15 @@ pub spec fn all_fit(rows: [PatternRow]) -> Bool {
 }
 
 pub fn follow(charted: Chart, method: Method) -> Pattern {
-  claim if succeeds {
-    result.method == method and result.rows.size == charted.rows.size
-  }
+  claim if succeeds { result.method == method }
+  claim if succeeds and charted.plain is none { result.rows.size == charted.rows.size }
 
+  // Every drawn row keeps its number.
   claim if succeeds {
-    every i, row in result.rows { is_reading_of(row, charted, i, method) }
+    every i, row in charted.rows {
+      row.number <= result.rows.size
+        and is_reading_of(result.rows[row.number - 1], charted, i, method)
+    }
   }
 
   // `is_reading_of` would let a stitch with no wrong-side form be left out, like a placeholder.
@@ -106,10 +112,11 @@ pub fn follow(charted: Chart, method: Method) -> Pattern {
     every i in 0..charted.rows.size { not is_irreversible(charted, i, method) }
   }
 
-  // A chart whose rows can all be read is only refused if one of them doesn't fit, or if row 1 uses
-  // no stitches.
+  // A chart whose rows can all be read is only refused if one of them doesn't fit, if row 1 uses
+  // no stitches, or else if a plain row can't be written.
   claim if read_rows(charted, method) returns readings {
-    succeeds == (all_fit(readings) and counts.uses_at(readings[0].worked, 1) > 0)
+    (succeeds or fails PatternError.unwritable(_, _, _))
+      == (all_fit(readings) and counts.uses_at(readings[0].worked, 1) > 0)
   }
 
   // The chart's other faults are reported first, and no size would have given it a cast-on.
@@ -136,7 +143,7 @@ pub fn follow(charted: Chart, method: Method) -> Pattern {
   mismatches = find_mismatches(rows)
   if not mismatches.is_empty() { fail PatternError.mismatches(mismatches) }
   if counts.uses(rows[0].worked).at(1) == 0 { fail PatternError.nothing_to_cast_on(rows[0].source) }
-  Pattern { method, rows }
+  Pattern { method, rows: add_plain_rows(rows, charted, method) }
 }
 
 fn read_rows(charted: Chart, method: Method) -> List<PatternRow> {
@@ -194,4 +201,34 @@ fn find_mismatches(rows: [PatternRow]) -> List<Mismatch> {
   }
 
   mismatches
+}
+
+fn add_plain_rows(
+  take drawn: List<PatternRow>,
+  charted: Chart,
+  method: Method,
+) -> List<PatternRow> {
+  setting = charted.plain else return drawn
+  var rows = List<PatternRow>()
+  for index, below in drawn {
+    rows.push(below)
+    if not has_plain_row_above(drawn, index, charted) { continue }
+
+    number = below.number + 1
+    side = side_of(number - 1, method, charted.first_side)
+    worked = plain.row_above(below.worked, setting, side) catch e {
+      fail PatternError.unwritable(number, below.source, e)
+    }
+
+    rows.push(PatternRow { number, side, worked, source: below.source })
+  }
+
+  rows
+}
+
+fn has_plain_row_above(drawn: [PatternRow], index: Size, charted: Chart) -> Bool {
+  row = drawn[index]
+  if drawn.get(index + 1) is some(next) { return next.number > row.number + 1 }
+  chart.would_be_plain(row.number + 1, charted.plain, charted.first_side)
+    and counts.makes(row.worked).at(1) > 0
 }

@@ -34,6 +34,8 @@ pub fn pattern_error(file: Str, method: Method, error: PatternError) -> Text {
       "{method.row} 1 uses no stitches: leave the cast-on out of the chart, and start with the "
         + "first row that's worked",
     )
+    :unwritable(number, below, reason) =>
+      at_line(file, below, "{method.row} {number} {reason.problem}: draw it, with its number")
   }
 }
 

@@ -20,7 +20,9 @@ pub fn RowError.message(self) -> Text {
     :frame_cuts(drawing) => "the frame cuts through `{drawing}`: move this row's `|` beside it"
     :bad_frame => "a frame needs one `|` on each side, with at least one square between them"
     :no_stitches => "this row has no stitches"
-    :misnumbered(written, expected) => "this is row {expected}, but it's numbered {written}: draw every row, with row 1 at the bottom"
+    :misnumbered(written, expected) =>
+      "this is row {expected}, but it's numbered {written}: draw every row, with row 1 at the "
+        + "bottom, unless `plain rows:` leaves it out"
   }
 }
 
@@ -123,10 +125,22 @@ pub fn parse(line: Str, number: Int, legend: Legend) -> DrawnRow {
   row
 }
 
-// The only digits in a line are the row's own number, in its margins.
-fn check_numbers(line: Str, number: Int) {
+// Whether either margin has this number.
+pub fn is_numbered(line: Str, number: Int) -> Bool {
+  (left_margin, _, right_margin) = split_margins(line)
+  left_margin.parse_digits(10) == number or right_margin.parse_digits(10) == number
+}
+
+// Returns the digits at the start of a line, what's between, and the digits at its end.
+fn split_margins(line: Str) -> (Str, Str, Str) {
   (left_margin, rest) = unicode.split_prefix_where(unicode.trim(line), c => c.is_digit())
   (squares, right_margin) = unicode.split_suffix_where(rest, c => c.is_digit())
+  (left_margin, squares, right_margin)
+}
+
+// The only digits in a line are the row's own number, in its margins.
+fn check_numbers(line: Str, number: Int) {
+  (left_margin, squares, right_margin) = split_margins(line)
   for margin in [left_margin, right_margin] {
     if not margin.is_empty() and margin.parse_digits(10) != number {
       fail RowError.misnumbered(margin, number)

@@ -57,6 +57,12 @@ claim every front: Standard {
 // Binding off is the only way to take a stitch off the needle and leave none in its place.
 claim every stitch: Standard { (stitch.makes == 0) == (stitch == :bind_off) }
 
+// How a stitch looks from the front, and what's worked on each side to make it look so.
+pub table Face | front: Standard | back: Standard {
+  knit         | :k              | :p
+  purl         | :p              | :k
+}
+
 pub fn Standard.stitch(self) -> Stitch { Stitch { name: @written, uses: @uses, makes: @makes } }
 
 pub fn find_standard(name: Str) -> Standard? {

@@ -1,0 +1,66 @@
+import ./pattern { Method, PatternError }
+import ./reports
+import ./writing
+
+const key =
+  "legend:\n. = k\n- = p\nO = yo\n/ = k2tog\nV = kfb\nb = BO\nc = CO\nx = no stitch\nchart:\n"
+
+// The page's rows for two repeats, or the refusal's words. The chart's rows are listed from row 1
+// up.
+fn written(settings: Str, rows: [Text], method: Method = :flat) -> Text {
+  charted = chart.parse("{settings}\n{key}{rows.reversed().join("\n")}")
+  knitted = pattern.follow(charted, method) catch PatternError(error) {
+    (_, some(message)) = reports.pattern_error("f", method, error).cut(' ') else panic("no place")
+    return message
+  }
+
+  page = writing.write(none, knitted, :repeats(2))
+  page.lines().filter(line => line.starts_with("R")).join("\n")
+}
+
+const stockinette = "plain rows: stockinette"
+
+test "a plain row has a stitch for each that the row below leaves" {
+  expect written(stockinette, ["V | x O . | /"])
+    == "Row 1 (RS): k2tog, [k1, yo] twice, kfb. (7 sts)\nRow 2 (WS): p7."
+}
+
+test "stockinette is k from the front, and garter is p" {
+  expect written(stockinette, [".-"]).ends_with("Row 2 (WS): p2.")
+  expect written(stockinette, [".-"], :circular).ends_with("Rnd 2: k2.")
+  expect written("plain rows: garter", [".-"]).ends_with("Row 2 (WS): k2.")
+  expect written("plain rows: garter", [".-"], :circular).ends_with("Rnd 2: p2.")
+}
+
+test "the odd rows are plain after a wrong-side row 1, in the round too" {
+  settings = "first row: wrong side\n{stockinette}"
+  expect written(settings, ["-"]) == "Row 1 (WS): k1."
+  expect written(settings, ["-", "-"]) == "Row 1 (WS): k1.\nRow 2 (RS): p1.\nRow 3 (WS): p1."
+  expect written(settings, ["-", "-"], :circular) == "Rnd 1: p1.\nRnd 2: p1.\nRnd 3: k1."
+}
+
+test "a row that would be plain is an ordinary row if it's drawn" {
+  expect written(stockinette, ["-", "2 -"]) == "Row 1 (RS): p1.\nRow 2 (WS): k1."
+}
+
+test "no plain row follows a top row that leaves no stitches" {
+  expect written(stockinette, ["b|b|"]) == "Row 1 (RS): BO3. (0 sts)"
+  expect written(stockinette, [".|b|"]).ends_with("Row 2 (WS): p1.")
+}
+
+test "a plain row between two drawn ones needs stitches to work" {
+  expect written(stockinette, ["..", "bb", "c"])
+    == "row 4 has no stitches to work: draw it, with its number\n  bb"
+  expect written(stockinette, ["bb", "c 2", "."]).ends_with("Row 4 (WS): p1.")
+}
+
+test "a plain row is the standard k or p, whatever the legend has" {
+  charted = chart.parse("{stockinette}\nlegend:\n. = k, wrong side p tbl\nchart:\n.")
+  expect pattern.follow(charted, :flat).rows[1].worked.before.map(stitch => stitch.name) == ["p"]
+}
+
+test "the drawn rows' faults are reported before a plain row's" {
+  expect written(stockinette, ["bb", "c", ".."])
+    == "row 5 uses 2 sts, but row 3 leaves 1 st\n  ..\n  c"
+  expect written(stockinette, ["c", "b", "c"]).starts_with("row 1 uses no stitches")
+}
