@@ -296,6 +296,17 @@ test "a row that would be plain can be drawn, with its number" with scenarios {
   })
 }
 
+test "a double yo is refused below a plain row, even if this size has none" with scenarios {
+  with_tool(() => {
+    size = each("--repeats 1", "", "--width 8")
+    expect run_command(size, input: "plain rows: stockinette\n{lace_key}. | O / . \\ O | .\n")
+      == refused("""
+        stdin:11: row 2 has to work into a double yo: draw it, with its number
+          . | O / . \\ O | .
+        """)
+  })
+}
+
 test "a mismatch across a plain row shows the two drawn rows" with scenarios {
   with_tool(() => {
     expect run_command("", input: "plain rows: stockinette\n{lace_key}.O/.. 3\n..O/.. 1\n")

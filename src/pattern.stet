@@ -211,12 +211,14 @@ fn add_plain_rows(
   setting = charted.plain else return drawn
   var rows = List<PatternRow>()
   for index, below in drawn {
+    // One round runs straight on into the next.
+    lead = if method == :circular { rows.last()?.worked.last_stitch() } else { none }
     rows.push(below)
     if not has_plain_row_above(drawn, index, charted) { continue }
 
     number = below.number + 1
     side = side_of(number - 1, method, charted.first_side)
-    worked = plain.row_above(below.worked, setting, side) catch e {
+    worked = plain.row_above(below.worked, lead, setting, side) catch e {
       fail PatternError.unwritable(number, below.source, e)
     }
 

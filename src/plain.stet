@@ -2,16 +2,19 @@
 import ./chart { PlainRows, Side, Style }
 import ./counts
 import ./reading { WorkedRow }
-import ./stitches { Face, Stitch }
+import ./stitches { Face, Standard, Stitch }
 
 // Why a plain row can't be written.
 pub table PlainError | problem: Str {
   no_stitches        | "has no stitches to work"
+  double_yo          | "has to work into a double yo"
 }
 
-// `below` is a right-side row, as every row below a plain one is.
-pub fn row_above(below: WorkedRow, setting: PlainRows, side: Side) -> WorkedRow {
+// `below` is a right-side row, as every row below a plain one is. `lead` is the stitch that's
+// worked straight before it, with no turn between.
+pub fn row_above(below: WorkedRow, lead: Stitch?, setting: PlainRows, side: Side) -> WorkedRow {
   if counts.makes(below).at(1) == 0 { fail PlainError.no_stitches }
+  if has_double_yo(below, lead) { fail PlainError.double_yo }
 
   before = faces_above(below.before, setting.style)
   repeat = faces_above(below.repeat, setting.style)
@@ -29,6 +32,20 @@ pub fn row_above(below: WorkedRow, setting: PlainRows, side: Side) -> WorkedRow 
     }
   }
 }
+
+fn has_double_yo(row: WorkedRow, lead: Stitch?) -> Bool {
+  // A second repeat puts the start of the frame after its end, and a third adds nothing new.
+  overs = row.before.map(is_yo) + row.repeat.map(is_yo).repeat(2) + row.after.map(is_yo)
+  var is_after_yo = lead is some(stitch) and is_yo(stitch)
+  for is_over in overs {
+    if is_over and is_after_yo { return true }
+    is_after_yo = is_over
+  }
+
+  false
+}
+
+fn is_yo(stitch: Stitch) -> Bool { stitch.name == Standard.yo.written }
 
 // How the plain row looks from the front, from right to left, above these stitches.
 fn faces_above(below: [Stitch], style: Style) -> List<Face> {

@@ -12,6 +12,10 @@ pub spec fn WorkedRow.in_full(self, repeats: Times) -> [Stitch] {
   @before + @repeat.repeat(repeats) + @after
 }
 
+pub fn WorkedRow.last_stitch(self) -> Stitch? {
+  @after.last() else @repeat.last() else @before.last()
+}
+
 // The row as it would be drawn with its frame copied out.
 pub spec fn drawn_in_full(row: DrawnRow, repeats: Times) -> [Symbol] {
   row.left + row.frame.repeat(repeats) + row.right
