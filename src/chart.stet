@@ -15,7 +15,7 @@ pub type RowNumber = Int where it >= 1
 pub data ChartRow { number: RowNumber, drawn: DrawnRow, source: Line }
 
 // What to work in the rows that a chart leaves out.
-pub type Style = stockinette | garter
+pub type Style = stockinette | garter | as_set
 pub data PlainRows { style: Style }
 
 // `rows` has the rows that are drawn. It starts with row 1, which is the last in the file.
@@ -34,8 +34,8 @@ pub fn LineError.message(self) -> Text {
   match self {
     :control_character => "this line has a control character"
     :bad_setting => "only comments, one `title: TEXT`, one `first row: right side` or "
-      + "`first row: wrong side`, and one `plain rows: stockinette` or `plain rows: garter` "
-      + "can come before `legend:`"
+      + "`first row: wrong side`, and one `plain rows: stockinette`, `plain rows: garter` or "
+      + "`plain rows: as set` can come before `legend:`"
     :in_legend(error) => error.message()
     :in_row(error) => error.message()
   }
@@ -140,6 +140,7 @@ fn Settings.set(edit self, line: Str) -> Bool {
     ("first row", "wrong side") if @first_side is none => @first_side = :wrong
     ("plain rows", "stockinette") if @style is none => @style = :stockinette
     ("plain rows", "garter") if @style is none => @style = :garter
+    ("plain rows", "as set") if @style is none => @style = :as_set
     else => return false
   }
 

@@ -88,11 +88,12 @@ fn plain_in(settings: Str) -> PlainRows? { parse("{settings}\nlegend:\n. = k\nch
 test plain_in {
   "plain rows: stockinette" => PlainRows { style: :stockinette }
   " Plain Rows:GARTER "     => PlainRows { style: :garter }
+  "plain rows: As Set"      => PlainRows { style: :as_set }
   "# plain rows: garter"    => none
 }
 
 test "the plain rows have one style, which is a known one" {
-  styles = ["stockinette", "garter"]
+  styles = ["stockinette", "garter", "as set"]
   expect plain_in("plain rows: {each(styles)}\nplain rows: {each(styles)}") fails :in_line(
     Line { number: 2, .. },
     :bad_setting,

@@ -561,7 +561,7 @@ test "a mistake in a chart is shown with its line" with scenarios {
       "stdin: there's no `legend:` line: a chart has `legend:` and its symbols, and then `chart:` and its rows"
     )
     expect run_command("", input: "size: 3\n{lace}") == refused("""
-      stdin:1: only comments, one `title: TEXT`, one `first row: right side` or `first row: wrong side`, and one `plain rows: stockinette` or `plain rows: garter` can come before `legend:`
+      stdin:1: only comments, one `title: TEXT`, one `first row: right side` or `first row: wrong side`, and one `plain rows: stockinette`, `plain rows: garter` or `plain rows: as set` can come before `legend:`
         size: 3
       """)
     expect run_command("", input: [0xff]) == refused("stdin: a chart has to be UTF-8 text")

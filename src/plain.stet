@@ -52,6 +52,7 @@ fn faces_above(below: [Stitch], style: Style) -> List<Face> {
   match style {
     :stockinette => List.filled(counts.made_by(below), Face.knit)
     :garter => List.filled(counts.made_by(below), Face.purl)
+    :as_set => below.flat_map(stitch => stitch.faces())
   }
 }
 

@@ -32,6 +32,14 @@ test "stockinette is k from the front, and garter is p" {
   expect written("plain rows: garter", [".-"], :circular).ends_with("Rnd 2: p2.")
 }
 
+test "as set, a stitch looks like the one below it from either side" {
+  rows: List<Text> = ["- - V | . - / | O -"]
+  expect written("plain rows: as set", rows)
+    .ends_with("Row 2 (WS): k2, p2, [p1, k1, p1] twice, p1, k1.")
+  expect written("plain rows: as set", rows, :circular)
+    .ends_with("Rnd 2: p1, k1, [k1, p1, k1] twice, k2, p2.")
+}
+
 test "the odd rows are plain after a wrong-side row 1, in the round too" {
   settings = "first row: wrong side\n{stockinette}"
   expect written(settings, ["-"]) == "Row 1 (WS): k1."

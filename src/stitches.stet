@@ -75,24 +75,56 @@ pub fn is_counted(name: Str) -> Bool {
 
 // Finds a standard stitch or a cable, whatever the case of the name's letters.
 pub fn find_known(name: Str) -> Stitch? {
-  if find_standard(name) is some(standard) { standard.stitch() } else { find_cable(name) }
+  if find_standard(name) is some(standard) { standard.stitch() } else { find_cable(name)?.stitch }
 }
 
+// How each stitch that this one makes looks from the front, from right to left.
+pub fn Stitch.faces(self) -> List<Face> {
+  claim result.size == @makes
+
+  if find_standard(@name) is some(standard) {
+    return List.filled(@makes, if makes_purls(standard) { Face.purl } else { Face.knit })
+  }
+
+  cable = find_cable(@name) else return List.filled(@makes, Face.knit)
+  List.filled_by(@makes, at => if 0 <= at - cable.first_purl < cable.purls {
+    Face.purl
+  } else {
+    Face.knit
+  })
+}
+
+table makes_purls(standard: Standard) -> Bool {
+  :p or :p_tbl or :m1p or :m1lp or :m1rp or :pfb => true
+  :p2tog or :p2tog_tbl or :ssp or :p3tog or :sssp or :s2pp => true
+  _ => false
+}
+
+// A cable's purl stitches lie together, with `first_purl` knit stitches to their right.
+data Cable { stitch: Stitch, first_purl: u16, purls: u16 }
+
 // Reads a name such as "2/2 RC" or "2/1/2 LPC", whose numbers are the stitches in each strand.
-fn find_cable(name: Str) -> Stitch? {
+fn find_cable(name: Str) -> Cable? {
   // A cable only reorders stitches.
-  claim if result is some(cable) { cable.uses == cable.makes and cable.name.has('/') }
+  claim if result is some(cable) {
+    cable.stitch.uses == cable.stitch.makes and cable.stitch.name.has('/')
+  }
 
   (strands, some(cross)) = name.cut(' ') else return none
   kind = cross.upper_ascii()
   if kind is not "RC" | "LC" | "RPC" | "LPC" or not 1 <= strands.count("/") <= 2 { return none }
 
-  var width: u16 = 0
+  var width: u16 = 0, numbers = List<u16>()
   for strand in strands.split('/') {
     stitches = try u16.of(try strand.parse_digits(10))
     if stitches == 0 { return none }
     width = try width.checked_add(stitches)
+    numbers.push(stitches)
   }
 
-  Stitch { name: "{strands} {kind}", uses: width, makes: width }
+  Cable {
+    stitch: Stitch { name: "{strands} {kind}", uses: width, makes: width },
+    first_purl: if kind == "LPC" and numbers.size == 2 { 0 } else { numbers[0] },
+    purls: if kind is "RPC" | "LPC" { numbers[1] } else { 0 },
+  }
 }

@@ -79,3 +79,34 @@ test "a run has its number in its name only for plain stitches, slips, BO and CO
   expect Standard.all.map(standard => standard.written).filter(name => is_counted(name))
     == ["k", "p", "k tbl", "p tbl", "sl wyib", "sl wyif", "BO", "CO"]
 }
+
+// What a stitch leaves, from left to right. One that isn't known makes three stitches.
+fn faces_of(name: Str) -> Text {
+  stitch = find_known(name) else Stitch { name, uses: 3, makes: 3 }
+  stitch.faces().reversed().map(face => face.front.written).join(" ")
+}
+
+test faces_of {
+  "2/1 RPC"     => "p k k"
+  "2/1 LPC"     => "k k p"
+  "1/2 rpc"     => "p p k"
+  "1/2 lpc"     => "k p p"
+  "1/2/3 RPC"   => "k k k p p k"
+  "1/2/3 LPC"   => "k k k p p k"
+  "2/1 RC"      => "k k k"
+  "1/1/1 LC"    => "k k k"
+  "pfb"         => "p p"
+  "kfb"         => "k k"
+  "BO"          => ""
+  "purl bobble" => "k k k"
+  "0/3 RPC"     => "k k k"
+}
+
+test "twelve standard stitches make purl stitches" {
+  purls = "p, p tbl, M1P, M1LP, M1RP, pfb, p2tog, p2tog tbl, ssp, p3tog, sssp, s2pp"
+  expect Standard.all
+      .map(standard => standard.written)
+      .filter(name => faces_of(name).has('p'))
+      .join(", ")
+    == purls
+}
