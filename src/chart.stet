@@ -16,7 +16,7 @@ pub data ChartRow { number: RowNumber, drawn: DrawnRow, source: Line }
 
 // What to work in the rows that a chart leaves out.
 pub type Style = stockinette | garter | as_set
-pub data PlainRows { style: Style }
+pub data PlainRows { style: Style, edge: u16 = 0 }  // `edge` stitches at each end are garter.
 
 // `rows` has the rows that are drawn. It starts with row 1, which is the last in the file.
 pub data Chart { title: Text?, first_side: Side, plain: PlainRows?, rows: List<ChartRow> }
@@ -28,14 +28,22 @@ pub fn would_be_plain(number: RowNumber, plain: PlainRows?, first_side: Side) ->
 }
 
 pub type ChartError = missing_heading(Text) | no_rows | in_line(Line, LineError)
-pub type LineError = control_character | bad_setting | in_legend(LegendError) | in_row(RowError)
+
+pub type LineError =
+  | control_character
+  | bad_setting
+  | lone_edge
+  | in_legend(LegendError)
+  | in_row(RowError)
 
 pub fn LineError.message(self) -> Text {
   match self {
     :control_character => "this line has a control character"
     :bad_setting => "only comments, one `title: TEXT`, one `first row: right side` or "
-      + "`first row: wrong side`, and one `plain rows: stockinette`, `plain rows: garter` or "
-      + "`plain rows: as set` can come before `legend:`"
+      + "`first row: wrong side`, one `plain rows: stockinette`, `plain rows: garter` or "
+      + "`plain rows: as set`, and one `garter edge: N` with N from 1 to {u16.max_value()} can "
+      + "come before `legend:`"
+    :lone_edge => "`garter edge:` is only worked in plain rows, so it needs `plain rows:`"
     :in_legend(error) => error.message()
     :in_row(error) => error.message()
   }
@@ -66,13 +74,9 @@ pub fn parse(text: Str) -> Chart {
   (legend_lines, row_lines) = split_at_heading(rest, "chart:")
   if row_lines.is_empty() { fail ChartError.no_rows }
 
-  var settings = Settings {}
-  for line in setting_lines {
-    if not settings.set(unicode.trim(line.text)) { fail ChartError.in_line(line, :bad_setting) }
-  }
-
+  settings = read_settings(setting_lines)
   first_side = settings.first_side else :right
-  plain = settings.style.map(style => PlainRows { style })
+  plain = settings.style.map(style => PlainRows { style, edge: settings.edge?.width else 0 })
 
   var key = Legend()
   for line in legend_lines {
@@ -125,11 +129,32 @@ fn is_heading(line: Line, heading: Str) -> Bool {
   unicode.trim(line.text).equals_no_case_ascii(heading)
 }
 
-data Settings { title: Text? = none, first_side: Side? = none, style: Style? = none }
+data Settings {
+  title: Text? = none,
+  first_side: Side? = none,
+  style: Style? = none,
+  edge: Edge? = none,
+}
+
+data Edge { width: u16, source: Line }
+
+fn read_settings(lines: [Line]) -> Settings {
+  var settings = Settings {}
+  for line in lines {
+    if not settings.set(line) { fail ChartError.in_line(line, :bad_setting) }
+  }
+
+  if settings.style is none and settings.edge is some(edge) {
+    fail ChartError.in_line(edge.source, :lone_edge)
+  }
+
+  settings
+}
 
 // Returns false if the line is neither a comment nor a new setting. Comments are only allowed here,
 // since further down `#` may be a symbol.
-fn Settings.set(edit self, line: Str) -> Bool {
+fn Settings.set(edit self, source: Line) -> Bool {
+  line = unicode.trim(source.text)
   if line.starts_with("#") { return true }
 
   (name, some(rest)) = line.cut(':') else return false
@@ -141,8 +166,17 @@ fn Settings.set(edit self, line: Str) -> Bool {
     ("plain rows", "stockinette") if @style is none => @style = :stockinette
     ("plain rows", "garter") if @style is none => @style = :garter
     ("plain rows", "as set") if @style is none => @style = :as_set
+    ("garter edge", _) if @edge is none and parse_edge(value) is some(width) => @edge = Edge {
+      width,
+      source,
+    }
     else => return false
   }
 
   true
+}
+
+fn parse_edge(digits: Str) -> u16? {
+  width = try u16.of(try digits.parse_digits(10))
+  if width == 0 { none } else { width }
 }

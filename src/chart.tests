@@ -86,9 +86,9 @@ test "a mistake comes with its line" {
 fn plain_in(settings: Str) -> PlainRows? { parse("{settings}\nlegend:\n. = k\nchart:\n.").plain }
 
 test plain_in {
-  "plain rows: stockinette" => PlainRows { style: :stockinette }
-  " Plain Rows:GARTER "     => PlainRows { style: :garter }
-  "plain rows: As Set"      => PlainRows { style: :as_set }
+  "plain rows: stockinette" => PlainRows { style: :stockinette, edge: 0 }
+  " Plain Rows:GARTER "     => PlainRows { style: :garter, edge: 0 }
+  "plain rows: As Set"      => PlainRows { style: :as_set, edge: 0 }
   "# plain rows: garter"    => none
 }
 
@@ -99,6 +99,28 @@ test "the plain rows have one style, which is a known one" {
     :bad_setting,
   )
   expect plain_in(each("plain rows:", "plain rows: moss")) fails :in_line(_, :bad_setting)
+}
+
+test "a garter edge is 1 to 65,535 stitches, and is given once" {
+  expect plain_in("plain rows: garter\ngarter edge: 1")?.edge == 1
+  expect plain_in("Garter Edge:65535 \nplain rows: garter")?.edge == 65_535
+
+  bad = each(
+    "",
+    "0",
+    "65536",
+    "-1",
+    "+1",
+    "three",
+    "3 sts",
+    "99999999999999999999",
+    "1\ngarter edge: 1",
+  )
+  expect plain_in("plain rows: garter\ngarter edge: {bad}") fails :in_line(_, :bad_setting)
+}
+
+test "a garter edge needs plain rows" {
+  expect plain_in("garter edge: 2\ntitle: Scarf") fails :in_line(Line { number: 1, .. }, :lone_edge)
 }
 
 // The numbers of a chart's rows, if it has plain ones. Its lines are listed from row 1 up.

@@ -282,6 +282,78 @@ test "the page has the plain rows that the chart leaves out" with scenarios {
   })
 }
 
+const horseshoe = """
+  title: Horseshoe scarf
+  plain rows: stockinette
+  garter edge: 3
+  legend:
+  . = k
+  O = yo
+  A = sk2p
+  chart:
+  .... | ...OAO.... | ... 7
+  .... | ..O.A.O... | ... 5
+  .... | .O..A..O.. | ... 3
+  .... | O...A...O. | ... 1
+  """
+
+test "a lace chart with a garter edge is copied as it's printed" with scenarios {
+  with_tool(() => {
+    expect run_command("", input: horseshoe) == printed("""
+      Horseshoe scarf
+
+      Cast on a multiple of 10 sts plus 7 (17, 27, 37, ...).
+      Row 1 (RS): k3, *k1, yo, k3, sk2p, k3, yo; rep from * to last 4 sts, k4.
+      Row 2 (WS): k3, p to last 3 sts, k3.
+      Row 3 (RS): k3, *k2, yo, k2, sk2p, k2, yo, k1; rep from * to last 4 sts, k4.
+      Row 4 (WS): k3, p to last 3 sts, k3.
+      Row 5 (RS): k3, *k3, yo, k1, sk2p, k1, yo, k2; rep from * to last 4 sts, k4.
+      Row 6 (WS): k3, p to last 3 sts, k3.
+      Row 7 (RS): k3, *k4, yo, sk2p, yo, k3; rep from * to last 4 sts, k4.
+      Row 8 (WS): k3, p to last 3 sts, k3.
+      """)
+  })
+}
+
+test "rows as set follow the cables, increases and decreases below them" with scenarios {
+  with_tool(() => {
+    cables = "first row: wrong side\nplain rows: as set\ngarter edge: 1\n"
+      + "legend:\n. = k\n- = p\n\{\{} = 2/1 LPC\n[]] = 2/1 RPC\n"
+      + "chart:\n. - \{\{} []] - .\n. - []] \{\{} - .\n- - - .... - - -\n"
+    expect run_command("", input: cables) == printed("""
+      Cast on 10 sts.
+      Row 1 (WS): k3, p4, k3.
+      Row 2 (RS): k1, p1, 2/1 LPC, 2/1 RPC, p1, k1.
+      Row 3 (WS): k3, p4, k3.
+      Row 4 (RS): k1, p1, 2/1 RPC, 2/1 LPC, p1, k1.
+      Row 5 (WS): [k2, p2] twice, k2.
+      """)
+
+    shaped = "plain rows: as set\ngarter edge: 2\n"
+      + "legend:\n. = k\n- = p\n/ = k2tog\nb = BO\nf = kfb\n"
+      + "chart:\nbbbbbbb 5\n..-/-.. 3\n..-f-.. 1\n"
+    expect run_command("", input: shaped) == printed("""
+      Cast on 7 sts.
+      Row 1 (RS): k2, p1, kfb, p1, k2. (8 sts)
+      Row 2 (WS): k3, p2, k3.
+      Row 3 (RS): k2, p1, k2tog, p1, k2. (7 sts)
+      Row 4 (WS): k3, p1, k3.
+      Row 5 (RS): BO7. (0 sts)
+      """)
+  })
+}
+
+test "a garter edge in the frame is refused, before the size is" with scenarios {
+  with_tool(() => {
+    text = "plain rows: stockinette\ngarter edge: 3\n{lace_key}... | O/.. | ..\n"
+    expect run_command("--circular {each("", "--repeats 1", "--width 1")}", input: text)
+      == refused("""
+        stdin:12: round 2 has its garter edge in the frame: draw it, with its number
+          ... | O/.. | ..
+        """)
+  })
+}
+
 test "a row that would be plain can be drawn, with its number" with scenarios {
   with_tool(() => {
     rows = ". | .... | .\n2 . | .-.. | .\n. | /OO\\ | .\n"
@@ -561,8 +633,12 @@ test "a mistake in a chart is shown with its line" with scenarios {
       "stdin: there's no `legend:` line: a chart has `legend:` and its symbols, and then `chart:` and its rows"
     )
     expect run_command("", input: "size: 3\n{lace}") == refused("""
-      stdin:1: only comments, one `title: TEXT`, one `first row: right side` or `first row: wrong side`, and one `plain rows: stockinette`, `plain rows: garter` or `plain rows: as set` can come before `legend:`
+      stdin:1: only comments, one `title: TEXT`, one `first row: right side` or `first row: wrong side`, one `plain rows: stockinette`, `plain rows: garter` or `plain rows: as set`, and one `garter edge: N` with N from 1 to 65535 can come before `legend:`
         size: 3
+      """)
+    expect run_command("", input: "garter edge: 3\n{lace}") == refused("""
+      stdin:1: `garter edge:` is only worked in plain rows, so it needs `plain rows:`
+        garter edge: 3
       """)
     expect run_command("", input: [0xff]) == refused("stdin: a chart has to be UTF-8 text")
   })

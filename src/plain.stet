@@ -8,6 +8,7 @@ import ./stitches { Face, Standard, Stitch }
 pub table PlainError | problem: Str {
   no_stitches        | "has no stitches to work"
   double_yo          | "has to work into a double yo"
+  edge_in_frame      | "has its garter edge in the frame"
 }
 
 // `below` is a right-side row, as every row below a plain one is. `lead` is the stitch that's
@@ -16,9 +17,16 @@ pub fn row_above(below: WorkedRow, lead: Stitch?, setting: PlainRows, side: Side
   if counts.makes(below).at(1) == 0 { fail PlainError.no_stitches }
   if has_double_yo(below, lead) { fail PlainError.double_yo }
 
-  before = faces_above(below.before, setting.style)
-  repeat = faces_above(below.repeat, setting.style)
-  after = faces_above(below.after, setting.style)
+  first = counts.made_by(below.before)
+  in_frame = counts.made_by(below.repeat)
+  if in_frame > 0 and min(first, counts.made_by(below.after)) < setting.edge {
+    fail PlainError.edge_in_frame
+  }
+
+  faces =
+    with_edges(faces_above(below.before + below.repeat + below.after, setting.style), setting.edge)
+  (before, repeat, after) =
+    (faces[..first], faces[first..first + in_frame], faces[first + in_frame..])
   match side {
     :right => WorkedRow {
       before: from_front(before),
@@ -54,6 +62,14 @@ fn faces_above(below: [Stitch], style: Style) -> List<Face> {
     :garter => List.filled(counts.made_by(below), Face.purl)
     :as_set => below.flat_map(stitch => stitch.faces())
   }
+}
+
+fn with_edges(faces: [Face], edge: u16) -> List<Face> {
+  List.filled_by(faces.size, at => if edge <= at < faces.size - edge {
+    faces[at]
+  } else {
+    Face.purl
+  })
 }
 
 fn from_front(faces: [Face]) -> List<Stitch> { faces.map(face => face.front.stitch()) }

@@ -96,3 +96,27 @@ test "the lowest plain row that can't be written is the one refused" {
   expect written(stockinette, [".OO", "bbb", "c"]).starts_with("row 2 has to work into")
   expect written(stockinette, ["b", "OO"]).starts_with("row 2 has no stitches")
 }
+
+fn edged(edge: Int, row: Str) -> Text {
+  written("{stockinette}\ngarter edge: {edge}", [row])
+      .lines()
+      .first_where(line => not line.starts_with("Row 1"))
+    else panic("no row 2")
+}
+
+test edged {
+  2, "....."        => "Row 2 (WS): k2, p1, k2."
+  3, "....."        => "Row 2 (WS): k5."
+  65_535, "."       => "Row 2 (WS): k1."
+  2, "V | . | .O."  => "Row 2 (WS): k2, p3, k2."
+  2, ". | b | ...." => "Row 2 (WS): k2, p1, k2."
+  2, ".... | x | ." => "Row 2 (WS): k2, p1, k2."
+  2, "/ | . | .."   => "row 2 has its garter edge in the frame: draw it, with its number"
+  2, ".. | . | x."  => "row 2 has its garter edge in the frame: draw it, with its number"
+  2, "|.OO|"        => "row 2 has to work into a double yo: draw it, with its number"
+}
+
+test "a drawn row has no garter edge" {
+  expect written("{stockinette}\ngarter edge: 1", ["|.|", "|.| 2"])
+    == "Row 1 (RS): k2.\nRow 2 (WS): p2."
+}
