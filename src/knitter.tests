@@ -35,6 +35,9 @@ pub table Square    | drawing: Str | entry: Str                                 
   centered          | "A"          | "s2kp"                                     | "s2kp"      | "s2pp"      | 3         | 1
   centered_purl     | "a"          | "s2pp"                                     | "s2pp"      | "s2kp"      | 3         | 1
   passed_over       | "^"          | "sk2p, wrong side sp2p"                    | "sk2p"      | "sp2p"      | 3         | 1
+  cross_right       | "[>]"        | "2/1 RPC, wrong side T3R"                  | "2/1 RPC"   | "T3R"       | 3         | 3
+  cross_left        | "[<]"        | "2/1 LPC, wrong side T3L"                  | "2/1 LPC"   | "T3L"       | 3         | 3
+  cross_three       | "[=]"        | "1/2/3 LPC, wrong side T6L"                | "1/2/3 LPC" | "T6L"       | 6         | 6
 }
 
 pub type Few = Int where 1 <= it <= 5
@@ -117,7 +120,7 @@ pub fn chart_text(rows: [Row], starts_on_wrong_side: Bool) -> Text {
   text
 }
 
-fn row_line(row: Row, number: Int) -> Text {
+pub fn row_line(row: Row, number: Int) -> Text {
   frame = if row.frame.is_empty() { "" } else { "| {drawn(row.frame)} |" }
   "{drawn(row.left)} {frame} {drawn(row.right)} {number}"
 }

@@ -1,5 +1,6 @@
 // These tests run the real main on a simulated machine.
 import server/scenarios { CommandResult, run_command, start_command, write_file }
+import ./copyist { Kind, Plan }
 import ./knitter { Row, Square, Sketch }
 
 const lace = """
@@ -495,6 +496,62 @@ test "a page has the note exactly when a stitch follows a bind-off, wherever tha
     for starts_on_wrong_side in [false, true] {
       check_knitting([row], repeats, :flat, starts_on_wrong_side)
     }
+  }
+}
+
+// The page, or the refusal. The line of an endless frame is left out, as it moves if rows are
+// added.
+fn outcome(text: Str, method: Method, request: Request?) -> Text {
+  write_out(text, method, request) catch e {
+    match e {
+      ChartError(error) => panic("{reports.chart_error("f", error)}")
+      PatternError(error) => reports.pattern_error("f", method, error)
+      SizeError(:needs_size(_, takes_width)) => "needs a size, and takes a width: {takes_width}"
+      SizeError(error) => reports.size_error("f", error)
+    }
+  }
+}
+
+// The short chart has to give the words that the full one does, or the model's refusal.
+fn check_plain_rows(drawn: [Row], plan: Plan) {
+  if (drawn[0].left + drawn[0].frame + drawn[0].right).all(square => square.uses == 0) { return }
+
+  short = copyist.copy_out(drawn, plan)
+  full = knitter.chart_text(short.rows, plan.starts_on_wrong_side)
+  method: Method = if plan.is_circular { :circular } else { :flat }
+  requests: List<Request?> = [none, some(:repeats(1)), some(:repeats(3)), some(:width(12))]
+  for request in requests {
+    expect outcome(short.text, method, request)
+      == (short.refusal else outcome(full, method, request))
+  }
+}
+
+test "a chart that leaves out its plain rows is written as if it drew them" (
+  sketch: Sketch,
+  plan: Plan,
+) {
+  rows = knitter.draw(sketch)
+  check_plain_rows(rows, plan)
+
+  // Most garter edges would be in the frame, so the chart is tried with a border too.
+  border = List.filled(plan.edge, Square.twisted)
+  check_plain_rows(
+    rows.map(row => Row { ..row, left: border + row.left, right: row.right + border }),
+    plan,
+  )
+}
+
+test "a plain row can be worked above every stitch" {
+  square = each(Square.all)
+  row = Row { left: [:knit, square, :purl], frame: [square, :knit], right: [square, :knit] }
+  check_plain_rows([row], Plan { kind: each(Kind.all), edge: 1, is_circular: each(false, true) })
+}
+
+test "a plain row is refused exactly when it can't be written, wherever the cause is" {
+  kinds = [Square.bind_off, :knit, :over, :blank]
+  row = Row { left: [each(kinds)], frame: [each(kinds), each(kinds)], right: [each(kinds)] }
+  for edge in 0..=1 {
+    check_plain_rows([row], Plan { kind: :as_set, edge, is_circular: edge == 0 })
   }
 }
 
