@@ -19,11 +19,34 @@ pub type Style = stockinette | garter | as_set
 pub data PlainRows { style: Style, edge: u16 = 0 }  // `edge` stitches at each end are garter.
 
 // `rows` has the rows that are drawn. It starts with row 1, which is the last in the file.
-pub data Chart { title: Text?, first_side: Side, plain: PlainRows?, rows: List<ChartRow> }
-  where rows.size > 0
+pub type Chart {
+  pub readonly title: Text?,
+  pub readonly first_side: Side,
+  pub readonly plain: PlainRows?,
+  pub readonly rows: List<ChartRow>,
+}
+  claim @rows.size > 0 and is_numbered_upward(@rows, @plain, @first_side)
+
+// The rows start from 1, and only a plain row's number is ever skipped.
+pub spec fn is_numbered_upward(drawn: [ChartRow], plain: PlainRows?, first_side: Side) -> Bool {
+  (drawn.is_empty() or drawn[0].number == 1) and every i in 1..drawn.size {
+    next = drawn[i - 1].number + 1
+    drawn[i].number == next
+      or drawn[i].number == next + 1 and plain is not none and is_plain_number(next, first_side)
+  }
+}
+
+pub spec fn is_plain_number(number: Int, first_side: Side) -> Bool {
+  match first_side {
+    :right => number % 2 == 0
+    :wrong => number % 2 == 1 and number >= 3
+  }
+}
 
 // Whether the row with this number is plain, unless it's drawn.
 pub fn would_be_plain(number: RowNumber, plain: PlainRows?, first_side: Side) -> Bool {
+  claim result == (plain is not none and is_plain_number(number, first_side))
+
   plain is not none and number > 1 and (number % 2 == 0) == (first_side == :right)
 }
 
@@ -85,6 +108,8 @@ pub fn parse(text: Str) -> Chart {
 
   var chart_rows = List<ChartRow>()
   for line in reverse row_lines {
+    invariant is_numbered_upward(chart_rows, plain, first_side)
+
     next = (chart_rows.last()?.number else 0) + 1
     is_left_out = would_be_plain(next, plain, first_side) and not rows.is_numbered(line.text, next)
     number = if is_left_out { next + 1 } else { next }

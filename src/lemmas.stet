@@ -54,6 +54,38 @@ pub proof fn filter_map_parts<T: Exact, U: Exact>(
   filter_map_repeats(b, times, f)
 }
 
+pub proof fn map_repeats<T: Exact, U: Exact>(items: [T], times: Int, f: fn(T) -> U) {
+  require times >= 0
+  decreases times
+  claim identical(items.repeat(times).map(f), items.map(f).repeat(times))
+
+  if times > 0 { map_repeats(items, times - 1, f) }
+}
+
+proof fn flat_map_repeats<T: Exact, U: Exact>(items: [T], times: Int, f: fn(T) -> List<U>) {
+  require times >= 0
+  decreases times
+  claim identical(items.repeat(times).flat_map(f), items.flat_map(f).repeat(times))
+
+  if times > 0 { flat_map_repeats(items, times - 1, f) }
+}
+
+pub proof fn flat_map_parts<T: Exact, U: Exact>(
+  a: [T],
+  b: [T],
+  times: Int,
+  c: [T],
+  f: fn(T) -> List<U>,
+) {
+  require times >= 0
+  claim identical(
+    (a + b.repeat(times) + c).flat_map(f),
+    a.flat_map(f) + b.flat_map(f).repeat(times) + c.flat_map(f),
+  )
+
+  flat_map_repeats(b, times, f)
+}
+
 pub proof fn sum_parts<T: Exact>(a: [T], b: [T], times: Int, c: [T], f: fn(T) -> Int) {
   require times >= 0
   claim (a + b.repeat(times) + c).sum(f) == a.sum(f) + c.sum(f) + b.sum(f) * times

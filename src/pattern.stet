@@ -3,7 +3,7 @@ import ./chart { Chart, Line, RowNumber, Side }
 import ./counts { Count }
 import ./plain { PlainError }
 import ./reading { NoWrongSide, WorkedRow }
-import ./stitches { Times }
+import ./stitches { Stitch, Times }
 
 pub table Method | row: Str | short_row: Str {
   flat           | "row"    | "Row"
@@ -15,6 +15,8 @@ pub data PatternRow { number: RowNumber, side: Side, worked: WorkedRow, source: 
 
 pub type Pattern { pub readonly method: Method, pub readonly rows: List<PatternRow> }
   claim @rows.size > 0
+  // A row's number is its place on the page.
+  claim every i, row in @rows { row.number == i + 1 }
   // There's something to cast on, at any size.
   claim every repeats: Times { counts.uses_at(@rows[0].worked, repeats) > 0 }
   // No row runs out of stitches or has any left over, at any size.
@@ -36,17 +38,17 @@ pub type PatternError =
   | nothing_to_cast_on(source: Line)  // Row 1 uses no stitches.
   | unwritable(number: Int, below: Line, PlainError)
 
-// The side that faces the knitter in a row. `index` is 0 for row 1.
-pub fn side_of(index: Size, method: Method, first_side: Side) -> Side {
+// The side that faces the knitter in a row.
+pub fn side_of(number: RowNumber, method: Method, first_side: Side) -> Side {
   if method == :circular { return :right }
-  if (index % 2 == 0) == (first_side == :right) { :right } else { :wrong }
+  if (number % 2 == 1) == (first_side == :right) { :right } else { :wrong }
 }
 
-pub proof fn only_flat_work_is_turned(index: Size, next: Size, first_side: Side) {
-  require next == index + 1
-  claim side_of(0, :flat, first_side) == first_side
-  claim side_of(next, :flat, first_side) != side_of(index, :flat, first_side)
-  claim side_of(index, :circular, first_side) == :right
+pub proof fn only_flat_work_is_turned(number: RowNumber, next: RowNumber, first_side: Side) {
+  require next == number + 1
+  claim side_of(1, :flat, first_side) == first_side
+  claim side_of(next, :flat, first_side) != side_of(number, :flat, first_side)
+  claim side_of(number, :circular, first_side) == :right
 }
 
 // `row` is the chart's row at `index`, read from the side that faces the knitter.
@@ -54,7 +56,7 @@ pub spec fn is_reading_of(row: PatternRow, charted: Chart, index: Size, method: 
   index < charted.rows.size
     and row.number == charted.rows[index].number
     and row.source == charted.rows[index].source
-    and row.side == side_of(row.number - 1, method, charted.first_side)
+    and row.side == side_of(row.number, method, charted.first_side)
     and reading.shows(row.worked, charted.rows[index].drawn, row.side)
 }
 
@@ -63,7 +65,7 @@ pub spec fn is_irreversible(charted: Chart, index: Int, method: Method) -> Bool 
   if not 0 <= index < charted.rows.size { return false }
 
   drawn = charted.rows[index].drawn
-  side_of(charted.rows[index].number - 1, method, charted.first_side) == :wrong
+  side_of(charted.rows[index].number, method, charted.first_side) == :wrong
     and (drawn.left + drawn.frame + drawn.right).any(symbol => symbol.meaning is :stitch(_, none))
 }
 
@@ -95,6 +97,98 @@ pub spec fn all_fit(rows: [PatternRow]) -> Bool {
   every i in 1..rows.size { counts.follows(rows[i - 1].worked, rows[i].worked) }
 }
 
+// The chart leaves out the row above the drawn one at `index`, and the page is to have it.
+pub spec fn is_below_plain(drawn: [PatternRow], index: Size, charted: Chart) -> Bool {
+  index < drawn.size
+    and charted.plain is not none
+    and chart.is_plain_number(drawn[index].number + 1, charted.first_side)
+    and if index + 1 < drawn.size {
+      drawn[index + 1].number != drawn[index].number + 1
+    } else {
+      counts.makes_at(drawn[index].worked, 1) > 0
+    }
+}
+
+// Why that plain row can't be written, if it can't.
+pub spec fn obstacle_above(
+  drawn: [PatternRow],
+  index: Size,
+  charted: Chart,
+  method: Method,
+) -> PlainError? {
+  setting = try charted.plain
+  if not is_below_plain(drawn, index, charted) { return none }
+
+  runs_on = method == :circular and index > 0 and drawn[index - 1].number + 1 == drawn[index].number
+  lead = if runs_on { drawn[index - 1].worked.in_full(1).last() } else { none }
+  plain.obstacle(drawn[index].worked, lead, setting.edge)
+}
+
+// `row` is the plain row above a right-side one, and is worked from the side that faces the
+// knitter.
+pub spec fn is_plain_row(
+  row: PatternRow,
+  below: PatternRow,
+  charted: Chart,
+  method: Method,
+) -> Bool {
+  charted.plain is some(setting)
+    and below.side == :right
+    and row.side == side_of(row.number, method, charted.first_side)
+    and plain.is_above(row.worked, below.worked, setting, row.side)
+    and plain.keeps_count(row.worked, below.worked)
+}
+
+// The page has the drawn row at `index` under its number, and then any plain row that it's below.
+pub spec fn has_in_place(
+  rows: [PatternRow],
+  drawn: [PatternRow],
+  index: Size,
+  charted: Chart,
+  method: Method,
+) -> Bool {
+  if index >= drawn.size { return false }
+
+  row = drawn[index]
+  row.number <= rows.size
+    and rows[row.number - 1] == row
+    and if is_below_plain(drawn, index, charted) {
+      row.number < rows.size and is_plain_row(rows[row.number], row, charted, method)
+    }
+}
+
+// The page is the drawn rows and the plain ones, and each of those can be written.
+pub spec fn is_filled_in(
+  rows: [PatternRow],
+  drawn: [PatternRow],
+  charted: Chart,
+  method: Method,
+) -> Bool {
+  drawn.size > 0
+    and rows.size
+      == drawn[drawn.size - 1].number
+        + (if is_below_plain(drawn, drawn.size - 1, charted) { 1 } else { 0 })
+    and (every i in 0..drawn.size { has_in_place(rows, drawn, i, charted, method) })
+    and every i in 0..drawn.size { obstacle_above(drawn, i, charted, method) is none }
+}
+
+// This is the lowest plain row that can't be written, and the line of the row below it.
+pub spec fn is_first_unwritable(
+  number: Int,
+  line: Line,
+  reason: PlainError,
+  drawn: [PatternRow],
+  charted: Chart,
+  method: Method,
+) -> Bool {
+  any index, below in drawn {
+    number == below.number + 1
+      and line == below.source
+      and obstacle_above(drawn, index, charted, method) == some(reason)
+      and every i in 0..index { obstacle_above(drawn, i, charted, method) is none }
+  }
+}
+
 pub fn follow(charted: Chart, method: Method) -> Pattern {
   claim if succeeds { result.method == method }
   claim if succeeds and charted.plain is none { result.rows.size == charted.rows.size }
@@ -105,6 +199,16 @@ pub fn follow(charted: Chart, method: Method) -> Pattern {
       row.number <= result.rows.size
         and is_reading_of(result.rows[row.number - 1], charted, i, method)
     }
+  }
+
+  claim if succeeds {
+    read_rows(charted, method) returns readings
+      and is_filled_in(result.rows, readings, charted, method)
+  }
+
+  claim if fails PatternError.unwritable(number, line, reason) {
+    read_rows(charted, method) returns readings
+      and is_first_unwritable(number, line, reason, readings, charted, method)
   }
 
   // `is_reading_of` would let a stitch with no wrong-side form be left out, like a placeholder.
@@ -165,7 +269,7 @@ fn read_rows(charted: Chart, method: Method) -> List<PatternRow> {
 
   var rows = List<PatternRow>()
   for row in charted.rows {
-    side = side_of(row.number - 1, method, charted.first_side)
+    side = side_of(row.number, method, charted.first_side)
     worked = reading.read_row(row.drawn, side) catch e {
       fail PatternError.irreversible(row.number, row.source, e)
     }
@@ -177,6 +281,7 @@ fn read_rows(charted: Chart, method: Method) -> List<PatternRow> {
 }
 
 fn find_mismatches(rows: [PatternRow]) -> List<Mismatch> {
+  proved require every i in 1..rows.size { rows[i - 1].number < rows[i].number }
   claim lists_mismatches(result, rows)
 
   var mismatches = List<Mismatch>()
@@ -186,6 +291,8 @@ fn find_mismatches(rows: [PatternRow]) -> List<Mismatch> {
       counts.follows(rows[i - 1].worked, rows[i].worked)
         or any mismatch in mismatches { mismatch.number == rows[i].number }
     }
+
+    invariant every mismatch in mismatches { mismatch.number <= rows[index - 1].number }
 
     previous = rows[index - 1]
     row = rows[index]
@@ -208,17 +315,49 @@ fn add_plain_rows(
   charted: Chart,
   method: Method,
 ) -> List<PatternRow> {
+  proved require drawn.size == charted.rows.size and all_fit(drawn)
+  proved require every i, row in drawn { is_reading_of(row, charted, i, method) }
+  claim if succeeds { is_filled_in(result, drawn, charted, method) }
+  claim if succeeds {
+    all_fit(result) and every i, row in result { row.number == i + 1 }
+  }
+
+  claim if fails {
+    fails PatternError.unwritable(number, line, reason)
+      and is_first_unwritable(number, line, reason, drawn, charted, method)
+  }
+
+  prove if charted.plain is none {
+    every i, row in drawn { row.number == i + 1 }
+  } by {
+    prove every i in 0..drawn.size { drawn[i].number == i + 1 } by { skips_no_number(charted, i) }
+  }
+
   setting = charted.plain else return drawn
   var rows = List<PatternRow>()
   for index, below in drawn {
-    // One round runs straight on into the next.
-    lead = if method == :circular { rows.last()?.worked.last_stitch() } else { none }
+    invariant rows.size
+      == if index == 0 {
+        0
+      } else {
+        drawn[index - 1].number + if is_below_plain(drawn, index - 1, charted) { 1 } else { 0 }
+      }
+
+    invariant every i, row in rows { row.number == i + 1 }
+    invariant all_fit(rows)
+    invariant if 0 < index < drawn.size {
+      counts.follows(rows[rows.size - 1].worked, drawn[index].worked)
+    }
+
+    invariant every i in 0..index { has_in_place(rows, drawn, i, charted, method) }
+    invariant every i in 0..index { obstacle_above(drawn, i, charted, method) is none }
+
     rows.push(below)
     if not has_plain_row_above(drawn, index, charted) { continue }
 
     number = below.number + 1
-    side = side_of(number - 1, method, charted.first_side)
-    worked = plain.row_above(below.worked, lead, setting, side) catch e {
+    side = side_of(number, method, charted.first_side)
+    worked = plain.row_above(below.worked, lead_into(drawn, index, method), setting, side) catch e {
       fail PatternError.unwritable(number, below.source, e)
     }
 
@@ -233,4 +372,19 @@ fn has_plain_row_above(drawn: [PatternRow], index: Size, charted: Chart) -> Bool
   if drawn.get(index + 1) is some(next) { return next.number > row.number + 1 }
   chart.would_be_plain(row.number + 1, charted.plain, charted.first_side)
     and counts.makes(row.worked).at(1) > 0
+}
+
+// One round runs straight on into the next. Only a drawn one matters, since a plain one has no yo.
+fn lead_into(drawn: [PatternRow], index: Size, method: Method) -> Stitch? {
+  previous = try drawn.get(index - 1)
+  if method == :flat or previous.number + 1 != drawn[index].number { return none }
+  previous.worked.last_stitch()
+}
+
+proof fn skips_no_number(charted: Chart, index: Int) {
+  require charted.plain is none, 0 <= index < charted.rows.size
+  decreases index
+  claim charted.rows[index].number == index + 1
+
+  if index > 0 { skips_no_number(charted, index - 1) }
 }

@@ -1,8 +1,11 @@
 // Works out a plain row that a chart leaves out, from the row below it.
+part plain_proofs
+
 import ./chart { PlainRows, Side, Style }
 import ./counts
+import ./lemmas
 import ./reading { WorkedRow }
-import ./stitches { Face, Standard, Stitch }
+import ./stitches { Face, Standard, Stitch, Times }
 
 // Why a plain row can't be written.
 pub table PlainError | problem: Str {
@@ -11,22 +14,171 @@ pub table PlainError | problem: Str {
   edge_in_frame      | "has its garter edge in the frame"
 }
 
+// One of these stitches is a yo that's worked straight after another.
+pub spec fn is_doubled(lead: Stitch?, worked: [Stitch]) -> Bool {
+  any at, stitch in worked {
+    stitch.name == "yo"
+      and if at == 0 {
+        lead is some(first) and first.name == "yo"
+      } else {
+        worked[at - 1].name == "yo"
+      }
+  }
+}
+
+spec fn left_by(worked: [Stitch]) -> Int { worked.sum(stitch => Int(stitch.makes)) }
+
+spec fn on_needle(worked: [Stitch]) -> [Face] { worked.flat_map(stitch => stitch.faces()) }
+
+// The first reason, if there is one, that no plain row can be worked above this row.
+pub spec fn obstacle(below: WorkedRow, lead: Stitch?, edge: u16) -> PlainError? {
+  if counts.makes_at(below, 1) == 0 { return :no_stitches }
+  if any repeats: Times { is_doubled(lead, below.in_full(repeats)) } { return :double_yo }
+  if left_by(below.repeat) > 0 and (left_by(below.before) < edge or left_by(below.after) < edge) {
+    return :edge_in_frame
+  }
+
+  none
+}
+
+// Each stitch that a right-side row leaves has one k or p above it, which looks from the front as
+// the settings say.
+pub spec fn is_worked_above(
+  worked: [Stitch],
+  below: [Stitch],
+  setting: PlainRows,
+  side: Side,
+) -> Bool {
+  worked.size == on_needle(below).size and every at, stitch in worked {
+    is_purl = at < setting.edge or worked.size - at <= setting.edge or match setting.style {
+      :stockinette => false
+      :garter => true
+      :as_set => on_needle(below)[if side == :right { at } else { worked.size - 1 - at }] == :purl
+    }
+
+    stitch.name == if is_purl == (side == :right) { "p" } else { "k" }
+  }
+}
+
+pub spec fn is_above(row: WorkedRow, below: WorkedRow, setting: PlainRows, side: Side) -> Bool {
+  row.repeat.size == left_by(below.repeat) and every repeats: Times {
+    is_worked_above(row.in_full(repeats), below.in_full(repeats), setting, side)
+  }
+}
+
+// At every size, the row uses what the one below leaves, and leaves just as many.
+pub spec fn keeps_count(row: WorkedRow, below: WorkedRow) -> Bool {
+  counts.follows(below, row) and every repeats: Times {
+    counts.makes_at(row, repeats) == counts.makes_at(below, repeats)
+  }
+}
+
 // `below` is a right-side row, as every row below a plain one is. `lead` is the stitch that's
 // worked straight before it, with no turn between.
 pub fn row_above(below: WorkedRow, lead: Stitch?, setting: PlainRows, side: Side) -> WorkedRow {
+  claim if succeeds { is_above(result, below, setting, side) }
+  claim if succeeds { keeps_count(result, below) }
+  claim match obstacle(below, lead, setting.edge) {
+    none => succeeds
+    some(expected) => fails PlainError(reason) and reason == expected
+  }
+
   if counts.makes(below).at(1) == 0 { fail PlainError.no_stitches }
   if has_double_yo(below, lead) { fail PlainError.double_yo }
 
-  first = counts.made_by(below.before)
-  in_frame = counts.made_by(below.repeat)
-  if in_frame > 0 and min(first, counts.made_by(below.after)) < setting.edge {
+  narrowest_side = min(counts.made_by(below.before), counts.made_by(below.after))
+  if counts.made_by(below.repeat) > 0 and narrowest_side < setting.edge {
     fail PlainError.edge_in_frame
   }
 
-  faces =
-    with_edges(faces_above(below.before + below.repeat + below.after, setting.style), setting.edge)
-  (before, repeat, after) =
-    (faces[..first], faces[first..first + in_frame], faces[first + in_frame..])
+  work_above(below, setting, side)
+}
+
+fn has_double_yo(row: WorkedRow, lead: Stitch?) -> Bool {
+  claim result == any repeats: Times { is_doubled(lead, row.in_full(repeats)) }
+
+  // A second repeat puts the start of the frame after its end, and a third adds nothing new.
+  proof two_repeats_cover_all(row, lead)
+  worked = row.before + row.repeat.repeat(2) + row.after
+  prove worked == row.in_full(2)
+
+  var is_after_yo = lead is some(stitch) and is_yo(stitch)
+  for at, stitch in worked {
+    invariant not is_doubled(lead, worked[..at])
+    invariant is_after_yo == ends_in_yo(lead, worked[..at])
+
+    if is_yo(stitch) and is_after_yo { return true }
+    is_after_yo = is_yo(stitch)
+  }
+
+  false
+}
+
+fn is_yo(stitch: Stitch) -> Bool { stitch.name == Standard.yo.written }
+
+fn work_above(below: WorkedRow, setting: PlainRows, side: Side) -> WorkedRow {
+  proved require left_by(below.repeat) == 0
+    or setting.edge <= left_by(below.before) and setting.edge <= left_by(below.after)
+  claim is_above(result, below, setting, side)
+  claim keeps_count(result, below)
+
+  // The garter edge stays out of the frame, so one repeat shows them all.
+  faces = faces_above(faces_left_by(below.before + below.repeat + below.after), setting)
+  start = counts.made_by(below.before)
+  end = start + counts.made_by(below.repeat)
+  (before, repeat, after) = (faces[..start], faces[start..end], faces[end..])
+  row = read_faces(before, repeat, after, side)
+
+  prove faces == before + repeat + after
+  prove every repeats: Times {
+    is_worked_above(row.in_full(repeats), below.in_full(repeats), setting, side)
+      and is_as_wide(row.in_full(repeats), below.in_full(repeats))
+  } by {
+    looks_plain_at_any_size(before, repeat, after, below, setting, repeats)
+    is_worked_as_it_looks(
+      row.in_full(repeats),
+      before + repeat.repeat(repeats) + after,
+      below.in_full(repeats),
+      setting,
+      side,
+    )
+  }
+
+  row
+}
+
+fn faces_left_by(worked: [Stitch]) -> List<Face> {
+  claim result == on_needle(worked)
+  claim every stitch in worked { stitch.faces() returns _ }
+
+  worked.flat_map(stitch => stitch.faces())
+}
+
+// How the plain row looks from the front, above stitches that look like these.
+fn faces_above(below: [Face], setting: PlainRows) -> List<Face> {
+  claim looks_plain(result, below, setting)
+
+  List.filled_by(below.size, at => {
+    is_in_edge = at < setting.edge or at >= below.size - setting.edge
+    if is_in_edge { Face.purl } else { face_above(setting.style, below[at]) }
+  })
+}
+
+table face_above(style: Style, below: Face) -> Face {
+  :stockinette | _ => :knit
+  :garter      | _ => :purl
+  :as_set      | _ => below
+}
+
+// The faces run from right to left, as the right side is worked.
+fn read_faces(before: [Face], repeat: [Face], after: [Face], side: Side) -> WorkedRow {
+  claim result.repeat.size == repeat.size
+  claim every repeats: Times {
+    result.in_full(repeats) == worked_from(before + repeat.repeat(repeats) + after, side)
+  } by {
+    reads_in_parts(before, repeat, after, repeats, side)
+  }
+
   match side {
     :right => WorkedRow {
       before: from_front(before),
@@ -41,37 +193,14 @@ pub fn row_above(below: WorkedRow, lead: Stitch?, setting: PlainRows, side: Side
   }
 }
 
-fn has_double_yo(row: WorkedRow, lead: Stitch?) -> Bool {
-  // A second repeat puts the start of the frame after its end, and a third adds nothing new.
-  overs = row.before.map(is_yo) + row.repeat.map(is_yo).repeat(2) + row.after.map(is_yo)
-  var is_after_yo = lead is some(stitch) and is_yo(stitch)
-  for is_over in overs {
-    if is_over and is_after_yo { return true }
-    is_after_yo = is_over
-  }
+fn from_front(faces: [Face]) -> List<Stitch> {
+  claim result == worked_from(faces, :right)
 
-  false
+  faces.map(face => face.front.stitch())
 }
 
-fn is_yo(stitch: Stitch) -> Bool { stitch.name == Standard.yo.written }
+fn from_back(faces: [Face]) -> List<Stitch> {
+  claim result == worked_from(faces, :wrong)
 
-// How the plain row looks from the front, from right to left, above these stitches.
-fn faces_above(below: [Stitch], style: Style) -> List<Face> {
-  match style {
-    :stockinette => List.filled(counts.made_by(below), Face.knit)
-    :garter => List.filled(counts.made_by(below), Face.purl)
-    :as_set => below.flat_map(stitch => stitch.faces())
-  }
+  faces.reversed().map(face => face.back.stitch())
 }
-
-fn with_edges(faces: [Face], edge: u16) -> List<Face> {
-  List.filled_by(faces.size, at => if edge <= at < faces.size - edge {
-    faces[at]
-  } else {
-    Face.purl
-  })
-}
-
-fn from_front(faces: [Face]) -> List<Stitch> { faces.map(face => face.front.stitch()) }
-
-fn from_back(faces: [Face]) -> List<Stitch> { faces.reversed().map(face => face.back.stitch()) }

@@ -13,6 +13,8 @@ pub spec fn WorkedRow.in_full(self, repeats: Times) -> [Stitch] {
 }
 
 pub fn WorkedRow.last_stitch(self) -> Stitch? {
+  claim every repeats: Times { result == @in_full(repeats).last() }
+
   @after.last() else @repeat.last() else @before.last()
 }
 

@@ -1,0 +1,194 @@
+// Why what's worked out for one or two repeats of the frame holds at every size.
+part of plain
+
+spec fn ends_in_yo(lead: Stitch?, worked: [Stitch]) -> Bool {
+  if worked.size > 0 {
+    worked[worked.size - 1].name == "yo"
+  } else {
+    lead is some(stitch) and stitch.name == "yo"
+  }
+}
+
+spec fn last_of(lead: Stitch?, worked: [Stitch]) -> Stitch? {
+  if worked.size > 0 { worked[worked.size - 1] } else { lead }
+}
+
+// If any size has a double yo, two repeats do.
+proof fn two_repeats_cover_all(row: WorkedRow, lead: Stitch?) {
+  claim every repeats: Times {
+    if is_doubled(lead, row.in_full(repeats)) { is_doubled(lead, row.in_full(2)) }
+  } by {
+    doubled_in_parts(row, lead, repeats)
+    doubled_in_parts(row, lead, 2)
+  }
+}
+
+proof fn doubled_in_parts(row: WorkedRow, lead: Stitch?, repeats: Times) {
+  claim is_doubled(lead, row.in_full(repeats))
+    == (is_doubled(lead, row.before)
+      or is_doubled(last_of(lead, row.before), row.repeat)
+      or repeats > 1 and is_doubled(last_of(last_of(lead, row.before), row.repeat), row.repeat)
+      or is_doubled(last_of(last_of(lead, row.before), row.repeat), row.after))
+
+  doubled_when_repeated(last_of(lead, row.before), row.repeat, repeats)
+  doubled_when_joined(lead, row.before, row.repeat.repeat(repeats))
+  doubled_when_joined(lead, row.before + row.repeat.repeat(repeats), row.after)
+}
+
+proof fn doubled_when_joined(lead: Stitch?, first: [Stitch], second: [Stitch]) {
+  claim is_doubled(lead, first + second)
+    == (is_doubled(lead, first) or is_doubled(last_of(lead, first), second))
+  claim last_of(lead, first + second) == last_of(last_of(lead, first), second)
+}
+
+proof fn doubled_when_repeated(lead: Stitch?, frame: [Stitch], times: Int) {
+  require times >= 1
+  decreases times
+  claim last_of(lead, frame.repeat(times)) == last_of(lead, frame)
+  claim is_doubled(lead, frame.repeat(times))
+    == (is_doubled(lead, frame) or times > 1 and is_doubled(last_of(lead, frame), frame))
+
+  if times > 1 {
+    doubled_when_repeated(lead, frame, times - 1)
+    doubled_when_joined(lead, frame.repeat(times - 1), frame)
+  }
+}
+
+proof fn has_a_face_for_each(worked: [Stitch]) {
+  require every stitch in worked { stitch.faces() returns _ }
+  decreases worked.size
+  claim on_needle(worked).size == left_by(worked)
+
+  if worked.size > 0 { has_a_face_for_each(worked[..worked.size - 1]) }
+}
+
+spec fn looks_plain(faces: [Face], below: [Face], setting: PlainRows) -> Bool {
+  faces.size == below.size and every at, face in faces {
+    face
+      == if setting.edge <= at < faces.size - setting.edge {
+        face_above(setting.style, below[at])
+      } else {
+        Face.purl
+      }
+  }
+}
+
+proof fn looks_plain_at_any_size(
+  before: [Face],
+  repeat: [Face],
+  after: [Face],
+  below: WorkedRow,
+  setting: PlainRows,
+  repeats: Times,
+) {
+  require every stitch in below.before + below.repeat + below.after { stitch.faces() returns _ }
+  require before.size == left_by(below.before), repeat.size == left_by(below.repeat)
+  require repeat.size == 0 or setting.edge <= before.size and setting.edge <= left_by(below.after)
+  require looks_plain(
+    before + repeat + after,
+    on_needle(below.before + below.repeat + below.after),
+    setting,
+  )
+  claim looks_plain(
+    before + repeat.repeat(repeats) + after,
+    on_needle(below.in_full(repeats)),
+    setting,
+  )
+
+  claim on_needle(below.in_full(repeats)).size == left_by(below.in_full(repeats))
+
+  lemmas.sum_parts(below.before, below.repeat, repeats, below.after, stitch => Int(stitch.makes))
+  has_a_face_for_each(below.before)
+  has_a_face_for_each(below.repeat)
+  has_a_face_for_each(below.after)
+  lemmas.flat_map_parts(below.before, below.repeat, repeats, below.after, stitch => stitch.faces())
+  prove on_needle(below.before + below.repeat + below.after)
+    == on_needle(below.before) + on_needle(below.repeat) + on_needle(below.after)
+  one_repeat_shows_all(
+    before,
+    repeat,
+    after,
+    on_needle(below.before),
+    on_needle(below.repeat),
+    on_needle(below.after),
+    setting,
+    repeats,
+  )
+}
+
+// The first three lists are the parts of a plain row, and the next three those below them.
+proof fn one_repeat_shows_all(
+  before: [Face],
+  repeat: [Face],
+  after: [Face],
+  first: [Face],
+  frame: [Face],
+  last: [Face],
+  setting: PlainRows,
+  repeats: Times,
+) {
+  require before.size == first.size, repeat.size == frame.size, after.size == last.size
+  require frame.size == 0 or setting.edge <= first.size and setting.edge <= last.size
+  require looks_plain(before + repeat + after, first + frame + last, setting)
+  claim looks_plain(
+    before + repeat.repeat(repeats) + after,
+    first + frame.repeat(repeats) + last,
+    setting,
+  )
+
+  prove every at, face in repeat {
+    face == (before + repeat + after)[before.size + at]
+      and frame[at] == (first + frame + last)[before.size + at]
+  }
+
+  prove repeat == frame.map(face => face_above(setting.style, face))
+
+  lemmas.map_repeats(frame, repeats, face => face_above(setting.style, face))
+  prove every at, face in after {
+    face == (before + repeat + after)[before.size + repeat.size + at]
+      and last[at] == (first + frame + last)[before.size + repeat.size + at]
+  }
+}
+
+spec fn worked_from(faces: [Face], side: Side) -> [Stitch] {
+  match side {
+    :right => faces.map(face => face.front.stitch())
+    :wrong => faces.reversed().map(face => face.back.stitch())
+  }
+}
+
+proof fn reads_in_parts(before: [Face], repeat: [Face], after: [Face], repeats: Times, side: Side) {
+  claim worked_from(before + repeat.repeat(repeats) + after, side) == match side {
+    :right => worked_from(before, side)
+      + worked_from(repeat, side).repeat(repeats)
+      + worked_from(after, side)
+    :wrong => worked_from(after, side)
+      + worked_from(repeat, side).repeat(repeats)
+      + worked_from(before, side)
+  }
+
+  lemmas.map_repeats(repeat, repeats, face => face.front.stitch())
+  lemmas.map_repeats(repeat.reversed(), repeats, face => face.back.stitch())
+  lemmas.reversed_repeats(repeat, repeats)
+  reversed_join(before + repeat.repeat(repeats), after)
+  reversed_join(before, repeat.repeat(repeats))
+}
+
+spec fn is_as_wide(worked: [Stitch], below: [Stitch]) -> Bool {
+  worked.sum(stitch => Int(stitch.uses)) == left_by(below) and left_by(worked) == left_by(below)
+}
+
+proof fn is_worked_as_it_looks(
+  worked: [Stitch],
+  faces: [Face],
+  below: [Stitch],
+  setting: PlainRows,
+  side: Side,
+) {
+  require worked == worked_from(faces, side), looks_plain(faces, on_needle(below), setting)
+  require faces.size == left_by(below)
+  claim is_worked_above(worked, below, setting, side)
+  claim is_as_wide(worked, below)
+
+  prove every stitch in worked { stitch.uses == 1 and stitch.makes == 1 }
+}
