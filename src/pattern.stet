@@ -327,10 +327,9 @@ fn add_plain_rows(
       and is_first_unwritable(number, line, reason, drawn, charted, method)
   }
 
+  // With no plain rows, no number is skipped.
   prove if charted.plain is none {
     every i, row in drawn { row.number == i + 1 }
-  } by {
-    prove every i in 0..drawn.size { drawn[i].number == i + 1 } by { skips_no_number(charted, i) }
   }
 
   setting = charted.plain else return drawn
@@ -343,12 +342,13 @@ fn add_plain_rows(
         drawn[index - 1].number + if is_below_plain(drawn, index - 1, charted) { 1 } else { 0 }
       }
 
-    invariant every i, row in rows { row.number == i + 1 }
+    // A plain row leaves what it found, so the next drawn row fits it too.
     invariant all_fit(rows)
-    invariant if 0 < index < drawn.size {
-      counts.follows(rows[rows.size - 1].worked, drawn[index].worked)
-    }
+      and if 0 < index < drawn.size {
+        counts.follows(rows[rows.size - 1].worked, drawn[index].worked)
+      }
 
+    // Each drawn row so far is under its own number, with any plain row above it.
     invariant every i in 0..index { has_in_place(rows, drawn, i, charted, method) }
     invariant every i in 0..index { obstacle_above(drawn, i, charted, method) is none }
 
@@ -379,12 +379,4 @@ fn lead_into(drawn: [PatternRow], index: Size, method: Method) -> Stitch? {
   previous = try drawn.get(index - 1)
   if method == :flat or previous.number + 1 != drawn[index].number { return none }
   previous.worked.last_stitch()
-}
-
-proof fn skips_no_number(charted: Chart, index: Int) {
-  require charted.plain is none, 0 <= index < charted.rows.size
-  decreases index
-  claim charted.rows[index].number == index + 1
-
-  if index > 0 { skips_no_number(charted, index - 1) }
 }

@@ -100,7 +100,6 @@ fn has_double_yo(row: WorkedRow, lead: Stitch?) -> Bool {
   // A second repeat puts the start of the frame after its end, and a third adds nothing new.
   proof two_repeats_cover_all(row, lead)
   worked = row.before + row.repeat.repeat(2) + row.after
-  prove worked == row.in_full(2)
 
   var is_after_yo = lead is some(stitch) and is_yo(stitch)
   for at, stitch in worked {

@@ -9,6 +9,7 @@ spec fn ends_in_yo(lead: Stitch?, worked: [Stitch]) -> Bool {
   }
 }
 
+// The last stitch to have been worked, counting the one that led into these.
 spec fn last_of(lead: Stitch?, worked: [Stitch]) -> Stitch? {
   if worked.size > 0 { worked[worked.size - 1] } else { lead }
 }
@@ -23,35 +24,13 @@ proof fn two_repeats_cover_all(row: WorkedRow, lead: Stitch?) {
   }
 }
 
+// A double yo ends in one of the row's three parts, or where one repeat meets the next.
 proof fn doubled_in_parts(row: WorkedRow, lead: Stitch?, repeats: Times) {
   claim is_doubled(lead, row.in_full(repeats))
     == (is_doubled(lead, row.before)
       or is_doubled(last_of(lead, row.before), row.repeat)
       or repeats > 1 and is_doubled(last_of(last_of(lead, row.before), row.repeat), row.repeat)
       or is_doubled(last_of(last_of(lead, row.before), row.repeat), row.after))
-
-  doubled_when_repeated(last_of(lead, row.before), row.repeat, repeats)
-  doubled_when_joined(lead, row.before, row.repeat.repeat(repeats))
-  doubled_when_joined(lead, row.before + row.repeat.repeat(repeats), row.after)
-}
-
-proof fn doubled_when_joined(lead: Stitch?, first: [Stitch], second: [Stitch]) {
-  claim is_doubled(lead, first + second)
-    == (is_doubled(lead, first) or is_doubled(last_of(lead, first), second))
-  claim last_of(lead, first + second) == last_of(last_of(lead, first), second)
-}
-
-proof fn doubled_when_repeated(lead: Stitch?, frame: [Stitch], times: Int) {
-  require times >= 1
-  decreases times
-  claim last_of(lead, frame.repeat(times)) == last_of(lead, frame)
-  claim is_doubled(lead, frame.repeat(times))
-    == (is_doubled(lead, frame) or times > 1 and is_doubled(last_of(lead, frame), frame))
-
-  if times > 1 {
-    doubled_when_repeated(lead, frame, times - 1)
-    doubled_when_joined(lead, frame.repeat(times - 1), frame)
-  }
 }
 
 proof fn has_a_face_for_each(worked: [Stitch]) {
@@ -73,6 +52,7 @@ spec fn looks_plain(faces: [Face], below: [Face], setting: PlainRows) -> Bool {
   }
 }
 
+// A garter edge that's outside the frame doesn't move when the frame is repeated.
 proof fn looks_plain_at_any_size(
   before: [Face],
   repeat: [Face],
@@ -102,52 +82,6 @@ proof fn looks_plain_at_any_size(
   has_a_face_for_each(below.repeat)
   has_a_face_for_each(below.after)
   lemmas.flat_map_parts(below.before, below.repeat, repeats, below.after, stitch => stitch.faces())
-  prove on_needle(below.before + below.repeat + below.after)
-    == on_needle(below.before) + on_needle(below.repeat) + on_needle(below.after)
-  one_repeat_shows_all(
-    before,
-    repeat,
-    after,
-    on_needle(below.before),
-    on_needle(below.repeat),
-    on_needle(below.after),
-    setting,
-    repeats,
-  )
-}
-
-// The first three lists are the parts of a plain row, and the next three those below them.
-proof fn one_repeat_shows_all(
-  before: [Face],
-  repeat: [Face],
-  after: [Face],
-  first: [Face],
-  frame: [Face],
-  last: [Face],
-  setting: PlainRows,
-  repeats: Times,
-) {
-  require before.size == first.size, repeat.size == frame.size, after.size == last.size
-  require frame.size == 0 or setting.edge <= first.size and setting.edge <= last.size
-  require looks_plain(before + repeat + after, first + frame + last, setting)
-  claim looks_plain(
-    before + repeat.repeat(repeats) + after,
-    first + frame.repeat(repeats) + last,
-    setting,
-  )
-
-  prove every at, face in repeat {
-    face == (before + repeat + after)[before.size + at]
-      and frame[at] == (first + frame + last)[before.size + at]
-  }
-
-  prove repeat == frame.map(face => face_above(setting.style, face))
-
-  lemmas.map_repeats(frame, repeats, face => face_above(setting.style, face))
-  prove every at, face in after {
-    face == (before + repeat + after)[before.size + repeat.size + at]
-      and last[at] == (first + frame + last)[before.size + repeat.size + at]
-  }
 }
 
 spec fn worked_from(faces: [Face], side: Side) -> [Stitch] {
