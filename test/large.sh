@@ -37,3 +37,18 @@ test "$(tail -n 1 out)" = 'Row 100000 (WS): rep row 1.'
 head -n 1 out | grep -q '^Note: BO counts only '
 "$PROGRAM" edged --circular --repeats 1 > out
 test "$(head -n 1 out)" = 'Cast on 2 sts.'
+
+# Many plain rows, at a width that couldn't be copied out.
+{ printf "plain rows: as set\ngarter edge: 1\n$heading"; copies 100000 '-|.-|-\n'; } > short
+"$PROGRAM" short --width 2000000000002 > out
+grep -qxF 'Row 2 (WS): k1, [p1, k1] 1000000000000 times, k1.' out
+test "$(tail -n 1 out)" = 'Row 200000 (WS): rep row 2.'
+
+# The widest cable and the widest garter edge, which make a plain row of a million stitches.
+{
+  printf 'plain rows: as set\ngarter edge: 65535\nlegend:\nB = 65534/1 RPC\nchart:\nB|'
+  copies 14 B
+  printf '|B\n'
+} > cabled
+"$PROGRAM" cabled > out
+test "$(tail -n 1 out)" = 'Row 2 (WS): k65535, *k1, p65534; rep from * to last 65535 sts, k65535.'
