@@ -283,20 +283,7 @@ test "the page has the plain rows that the chart leaves out" with scenarios {
   })
 }
 
-const horseshoe = """
-  title: Horseshoe scarf
-  plain rows: stockinette
-  garter edge: 3
-  legend:
-  . = k
-  O = yo
-  A = sk2p
-  chart:
-  .... | ...OAO.... | ... 7
-  .... | ..O.A.O... | ... 5
-  .... | .O..A..O.. | ... 3
-  .... | O...A...O. | ... 1
-  """
+const horseshoe: [u8] = embed "../examples/horseshoe.chart"
 
 test "a lace chart with a garter edge is copied as it's printed" with scenarios {
   with_tool(() => {
