@@ -1,9 +1,10 @@
 # Notes
 
 ## Open questions
-- Is it a double yo if one drawn round ends with a yo and the next starts with one? They're worked one
-  straight after the other, and a plain round above would start in the second. So it's taken to be
-  one, and that plain round is refused. In flat work the turn comes between them, so it isn't.
+- Should a repeat that can't be knitted be refused? The ticket for `repeat from:` only refuses a row
+  that isn't there. But going back to row N can break rules 1, 2 and 11, so those charts are refused
+  too, as the last lines below say. That includes a shawl that grows by whole repeats of its frame:
+  its rows could be worked again "to end", but not at any size that's given.
 
 ## Rules that must always hold
 1. I never run out of stitches in a row, or have any left over. If the chart would make me, I'm shown
@@ -19,6 +20,8 @@
 9. The page for a chart with plain rows is, word for word, the one I'd get by drawing them all myself.
 10. A plain row never changes the stitch count, and every drawn row keeps its number.
 11. No plain row has me work into a double yo.
+12. The closing line, "Rep rows 3-10 for pattern", names only rows that are on the page.
+13. On any page that has that line, everything above it is what I'd get without `repeat from:`.
 
 ## Other rules that a user would notice
 - Every row works its frame the same number of times, and at least once.
@@ -43,8 +46,8 @@
   changes the direction of text, since it might be printed.
 - Only the first mistake in a chart's text, or stitch with no wrong side, is reported. If there's
   none, every mismatch is. After those comes a row 1 that uses no stitches, then the lowest plain row
-  that can't be written, and then the size. But `--width 0` or `--repeats 0` is a wrong option, and
-  is refused before the chart is read.
+  that can't be written, then rows that can't be repeated, and then the size. But `--width 0` or
+  `--repeats 0` is a wrong option, and is refused before the chart is read.
 - The written repeat is the frame's shortest motif, and takes in any copies of it on either side.
 - Apart from the frame, no group of more than 256 stitches is looked for.
 - A row that's longer than 30 bytes, and worded like an earlier one, is written as "rep row N".
@@ -58,4 +61,14 @@
 - A row with a number in both margins has the same one in each, even where two numbers would do.
 - Only a stitch that's worked as `yo` can be half of a double yo. One with a name of its own can't,
   even if it makes two stitches. A yo at each end of one round isn't a double yo.
+- A yo that ends one round and a yo that starts the next are a double yo. In flat work the turn comes
+  between them, so they aren't.
 - A garter edge in the frame is refused even with `plain rows: garter`, where it would change nothing.
+- The N of `repeat from:` is digits alone, and has no limit. Zeros before it are dropped.
+- A plain row is worked as it's written every time, even `as set` when it's row N and follows the last.
+- A repeat is refused at every size, for the first of these reasons that applies:
+  - The page has no row N.
+  - Row N doesn't use what the last row leaves, in the frame and outside it (rule 1).
+  - The work is flat, an odd number of rows is repeated, and one of them would be worked differently
+    from the other side, at some size (rule 2). A rib that's the same from both sides is accepted.
+  - Going back to row N has a plain row work into a double yo (rule 11).
