@@ -18,11 +18,16 @@ pub data ChartRow { number: RowNumber, drawn: DrawnRow, source: Line }
 pub type Style = stockinette | garter | as_set
 pub data PlainRows { style: Style, edge: u16 = 0 }  // `edge` stitches at each end are garter.
 
+// The row to go back to after the last. Its number is kept as digits, since it may be too large for
+// an Int, and is then refused like any other that the page doesn't have.
+pub data RepeatFrom { digits: Text, source: Line }
+
 // `rows` has the rows that are drawn. It starts with row 1, which is the last in the file.
 pub type Chart {
   pub readonly title: Text?,
   pub readonly first_side: Side,
   pub readonly plain: PlainRows?,
+  pub readonly repeat_from: RepeatFrom?,
   pub readonly rows: List<ChartRow>,
 }
   claim @rows.size > 0 and is_numbered_upward(@rows, @plain, @first_side)
@@ -64,8 +69,8 @@ pub fn LineError.message(self) -> Text {
     :control_character => "this line has a control character"
     :bad_setting => "only comments, one `title: TEXT`, one `first row: right side` or "
       + "`first row: wrong side`, one `plain rows: stockinette`, `plain rows: garter` or "
-      + "`plain rows: as set`, and one `garter edge: N` with N from 1 to {u16.max_value()} can "
-      + "come before `legend:`"
+      + "`plain rows: as set`, one `garter edge: N` with N from 1 to {u16.max_value()}, and one "
+      + "`repeat from: N` with N from 1 up can come before `legend:`"
     :lone_edge => "`garter edge:` is only worked in plain rows, so it needs `plain rows:`"
     :in_legend(error) => error.message()
     :in_row(error) => error.message()
@@ -117,7 +122,13 @@ pub fn parse(text: Str) -> Chart {
     chart_rows.push(ChartRow { number, drawn, source: line })
   }
 
-  Chart { title: settings.title, first_side, plain, rows: chart_rows }
+  Chart {
+    title: settings.title,
+    first_side,
+    plain,
+    repeat_from: settings.repeat_from,
+    rows: chart_rows,
+  }
 }
 
 // Returns the lines that aren't blank. Their text may be printed, so it has to be safe to print.
@@ -159,6 +170,7 @@ data Settings {
   first_side: Side? = none,
   style: Style? = none,
   edge: Edge? = none,
+  repeat_from: RepeatFrom? = none,
 }
 
 data Edge { width: u16, source: Line }
@@ -195,6 +207,11 @@ fn Settings.set(edit self, source: Line) -> Bool {
       width,
       source,
     }
+    ("repeat from", _)
+      if @repeat_from is none and row_digits(value) is some(digits) => @repeat_from = RepeatFrom {
+        digits,
+        source,
+      }
     else => return false
   }
 
@@ -204,4 +221,10 @@ fn Settings.set(edit self, source: Line) -> Bool {
 fn parse_edge(digits: Str) -> u16? {
   width = try u16.of(try digits.parse_digits(10))
   if width == 0 { none } else { width }
+}
+
+// The digits of a whole number from 1 up, without any zeros before them.
+fn row_digits(text: Str) -> Str? {
+  digits = text.trim_start_chars("0")
+  if digits.is_empty() or not digits.bytes.all(byte => byte.is_digit()) { none } else { digits }
 }

@@ -123,6 +123,23 @@ test "a garter edge needs plain rows" {
   expect plain_in("garter edge: 2\ntitle: Scarf") fails :in_line(Line { number: 1, .. }, :lone_edge)
 }
 
+fn repeat_in(settings: Str) -> Text? {
+  parse("{settings}\nlegend:\n. = k\nchart:\n.").repeat_from?.digits
+}
+
+test repeat_in {
+  "repeat from: 1"                    => "1"
+  " Repeat FROM:30 "                  => "30"
+  "repeat from: 007"                  => "7"
+  "repeat from: 99999999999999999999" => "99999999999999999999"
+  "# repeat from: 1"                  => none
+}
+
+test "the row to repeat from is a whole number from 1 up, and is given once" {
+  bad = each("", "0", "00", "-1", "+1", "1.5", "two", "row 3", "3-10", "0 1", "1\nrepeat from: 1")
+  expect repeat_in("repeat from: {bad}") fails :in_line(_, :bad_setting)
+}
+
 // The numbers of a chart's rows, if it has plain ones. Its lines are listed from row 1 up.
 fn numbers_of(first_side: Str, lines: [Text]) -> List<Int> {
   heading = "first row: {first_side} side\nplain rows: garter\nlegend:\n. = k\nchart:\n"

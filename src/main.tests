@@ -374,6 +374,13 @@ test "a mismatch across a plain row shows the two drawn rows" with scenarios {
   })
 }
 
+test "the message for a bad setting mentions `repeat from:`" with scenarios {
+  with_tool(() => {
+    result = run_command("", input: "repeat: 1\nlegend:\n. = k\nchart:\n....\n....\n")
+    expect result.exit_code == 1 and result.stdout == "" and result.stderr.contains("repeat from:")
+  })
+}
+
 test "the largest width doesn't overflow" with scenarios {
   with_tool(() => {
     expect run_command("-w 9223372036854775807", input: "legend:\nV = kfb\nchart:\n|V|")
@@ -677,7 +684,7 @@ test "a mistake in a chart is shown with its line" with scenarios {
       "stdin: there's no `legend:` line: a chart has `legend:` and its symbols, and then `chart:` and its rows"
     )
     expect run_command("", input: "size: 3\n{lace}") == refused("""
-      stdin:1: only comments, one `title: TEXT`, one `first row: right side` or `first row: wrong side`, one `plain rows: stockinette`, `plain rows: garter` or `plain rows: as set`, and one `garter edge: N` with N from 1 to 65535 can come before `legend:`
+      stdin:1: only comments, one `title: TEXT`, one `first row: right side` or `first row: wrong side`, one `plain rows: stockinette`, `plain rows: garter` or `plain rows: as set`, one `garter edge: N` with N from 1 to 65535, and one `repeat from: N` with N from 1 up can come before `legend:`
         size: 3
       """)
     expect run_command("", input: "garter edge: 3\n{lace}") == refused("""
