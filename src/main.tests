@@ -374,6 +374,97 @@ test "a mismatch across a plain row shows the two drawn rows" with scenarios {
   })
 }
 
+test "the page ends by saying which rows to repeat" with scenarios {
+  with_tool(() => {
+    scarf = "title: Eyelet scarf\nplain rows: stockinette\ngarter edge: 2\nrepeat from: 1\n"
+      + "legend:\n. = k\nO = yo\n/ = k2tog\n"
+      + "chart:\n.. | O/.. | .. 3\n.. | ..O/ | .. 1\n"
+    expect run_command("", input: scarf) == printed("""
+      Eyelet scarf
+
+      Cast on a multiple of 4 sts plus 4 (8, 12, 16, ...).
+      Row 1 (RS): k2, *k2tog, yo, k2; rep from * to last 2 sts, k2.
+      Row 2 (WS): k2, p to last 2 sts, k2.
+      Row 3 (RS): k2, *k2, k2tog, yo; rep from * to last 2 sts, k2.
+      Row 4 (WS): k2, p to last 2 sts, k2.
+      Rep rows 1-4 for pattern.
+      """)
+
+    cable = "Repeat From: 3\nplain rows: as set\n"
+      + "legend:\n. = k\n- = p\nm = M1\nx = no stitch\n<<>> = 2/2 RC\n"
+      + "chart:\n-- | .... -- | 5\n-- | <<>> -- | 3\n-- | ..m. -- | 1\n"
+    expect run_command("--width 17", input: cable) == printed("""
+      Cast on 17 sts.
+      Row 1 (RS): [p2, k1, M1, k2] 3 times, p2. (20 sts)
+      Row 2 (WS): k2, [p4, k2] 3 times.
+      Row 3 (RS): [p2, 2/2 RC] 3 times, p2.
+      Row 4 (WS): k2, [p4, k2] 3 times.
+      Row 5 (RS): [p2, k4] 3 times, p2.
+      Row 6 (WS): k2, [p4, k2] 3 times.
+      Rep rows 3-6 for pattern.
+      """)
+
+    moss = "first row: wrong side\nrepeat from: 2\n"
+      + "legend:\n. = k\n- = p\n"
+      + "chart:\n3 .-.-.\n-.-.- 2\n1 -----\n"
+    expect run_command("", input: moss) == printed("""
+      Cast on 5 sts.
+      Row 1 (WS): k5.
+      Row 2 (RS): [p1, k1] twice, p1.
+      Row 3 (WS): [p1, k1] twice, p1.
+      Rep rows 2-3 for pattern.
+      """)
+  })
+}
+
+test "rounds are repeated, from a plain one or just the last" with scenarios {
+  with_tool(() => {
+    eyelets = "plain rows: stockinette\nrepeat from: 2\n"
+      + "legend:\n. = k\n- = p\nO = yo\n/ = k2tog\n"
+      + "chart:\n| .O/. | 3\n| ---- | 1\n"
+    expect run_command("--circular --width 24", input: eyelets) == printed("""
+      Cast on 24 sts.
+      Join to work in the round.
+      Rnd 1: p24.
+      Rnd 2: k24.
+      Rnd 3: [k1, k2tog, yo, k1] 6 times.
+      Rnd 4: k24.
+      Rep rounds 2-4 for pattern.
+      """)
+
+    rib = "repeat from: 2\nlegend:\n. = k\n- = p\nchart:\n| --.. |\n| .... |\n"
+    expect run_command("--circular --repeats 20", input: rib) == printed("""
+      Cast on 80 sts.
+      Join to work in the round.
+      Rnd 1: k80.
+      Rnd 2: [k2, p2] 20 times.
+      Rep round 2 for pattern.
+      """)
+  })
+}
+
+test "a row to repeat from has to be on the page, whatever the size" with scenarios {
+  with_tool(() => {
+    garter = "plain rows: garter\nrepeat from: 5\nlegend:\n. = k\nchart:\n.... 3\n.... 1\n"
+    expect run_command("", input: garter)
+      == refused("stdin:2: there's no row 5 to repeat from: the last is row 4\n  repeat from: 5")
+
+    first = each("3", "99999999999999999999")
+    rib = "repeat from: {first}\nlegend:\n. = k\n- = p\nchart:\n| --.. |\n| .... |\n"
+    expect run_command("--circular --width 7", input: rib) == refused("""
+      stdin:1: there's no round {first} to repeat from: the last is round 2
+        repeat from: {first}
+      """)
+  })
+}
+
+test "a plain row that can't be written is reported before the row to repeat from" with scenarios {
+  with_tool(() => {
+    expect run_command("", input: "repeat from: 9\nplain rows: garter\n{lace_key}.OO.\n")
+      == refused("stdin:12: row 2 has to work into a double yo: draw it, with its number\n  .OO.")
+  })
+}
+
 test "the message for a bad setting mentions `repeat from:`" with scenarios {
   with_tool(() => {
     result = run_command("", input: "repeat: 1\nlegend:\n. = k\nchart:\n....\n....\n")

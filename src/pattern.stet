@@ -1,8 +1,9 @@
 // A chart that has been followed from row to row, and so can be knitted.
-import ./chart { Chart, Line, RowNumber, Side }
+import ./chart { Chart, Line, RepeatFrom, RowNumber, Side }
 import ./counts { Count }
 import ./plain { PlainError }
 import ./reading { NoWrongSide, WorkedRow }
+import ./row_repeat { RepeatError }
 import ./stitches { Stitch, Times }
 
 pub table Method | row: Str | short_row: Str {
@@ -13,7 +14,11 @@ pub table Method | row: Str | short_row: Str {
 // The source of a plain row is the line of the row below it.
 pub data PatternRow { number: RowNumber, side: Side, worked: WorkedRow, source: Line }
 
-pub type Pattern { pub readonly method: Method, pub readonly rows: List<PatternRow> }
+pub type Pattern {
+  pub readonly method: Method,
+  pub readonly rows: List<PatternRow>,
+  pub readonly repeat_from: RowNumber?,  // The row that's worked again after the last.
+}
   claim @rows.size > 0
   // A row's number is its place on the page.
   claim every i, row in @rows { row.number == i + 1 }
@@ -37,6 +42,7 @@ pub type PatternError =
   | mismatches(List<Mismatch>)
   | nothing_to_cast_on(source: Line)  // Row 1 uses no stitches.
   | unwritable(number: Int, below: Line, PlainError)
+  | unrepeatable(RepeatFrom, last: Int, RepeatError)
 
 // The side that faces the knitter in a row.
 pub fn side_of(number: RowNumber, method: Method, first_side: Side) -> Side {
@@ -247,7 +253,10 @@ pub fn follow(charted: Chart, method: Method) -> Pattern {
   mismatches = find_mismatches(rows)
   if not mismatches.is_empty() { fail PatternError.mismatches(mismatches) }
   if counts.uses(rows[0].worked).at(1) == 0 { fail PatternError.nothing_to_cast_on(rows[0].source) }
-  Pattern { method, rows: add_plain_rows(rows, charted, method) }
+
+  filled = add_plain_rows(rows, charted, method)
+  repeat_from = row_repeat.first_row(filled, charted)
+  Pattern { method, rows: filled, repeat_from }
 }
 
 fn read_rows(charted: Chart, method: Method) -> List<PatternRow> {

@@ -2,6 +2,7 @@
 import ./chart { ChartError, Line }
 import ./counts { Count }
 import ./pattern { Method, Mismatch, PatternError }
+import ./row_repeat { RepeatError }
 import ./sizes { SizeError }
 import ./writing { multiple_text, stitch_count }
 
@@ -36,6 +37,8 @@ pub fn pattern_error(file: Str, method: Method, error: PatternError) -> Text {
     )
     :unwritable(number, below, reason) =>
       at_line(file, below, "{method.row} {number} {reason.problem}: draw it, with its number")
+    :unrepeatable(setting, last, reason) =>
+      at_line(file, setting.source, repeat_text(method, setting.digits, last, reason))
   }
 }
 
@@ -64,6 +67,13 @@ pub fn size_error(file: Str, error: SizeError) -> Text {
 
 fn at_line(file: Str, line: Line, message: Str) -> Text {
   "{file}:{line.number}: {message}\n  {line.text}"
+}
+
+fn repeat_text(method: Method, first: Str, last: Int, reason: RepeatError) -> Text {
+  match reason {
+    :no_such_row =>
+      "there's no {method.row} {first} to repeat from: the last is {method.row} {last}"
+  }
 }
 
 // The two rows are shown as they are in the chart, with the later one above.

@@ -33,7 +33,16 @@ pub fn write(title: Text?, knitted: Pattern, sizing: Sizing) -> Text {
     page += "\n"
   }
 
+  if knitted.repeat_from is some(first) {
+    page += closing_line(first, knitted.rows.size, knitted.method)
+  }
+
   page
+}
+
+fn closing_line(first: Int, last: Int, method: Method) -> Text {
+  span = if first == last { "{method.row} {last}" } else { "{method.row}s {first}-{last}" }
+  "Rep {span} for pattern.\n"
 }
 
 fn cast_on_text(count: Count, sizing: Sizing) -> Text {
