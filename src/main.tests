@@ -465,6 +465,17 @@ test "a plain row that can't be written is reported before the row to repeat fro
   })
 }
 
+test "a repeat that would leave stitches over is refused, whatever the size" with scenarios {
+  with_tool(() => {
+    size = each("", "--repeats 1", "--width 6", "--width 5")
+    expect run_command(size, input: "repeat from: 1\nplain rows: garter\n{lace_key}.O|..|O.\n")
+      == refused("""
+        stdin:1: can't repeat from row 1: row 1 uses 2 sts in the frame and 2 outside it, but row 2 leaves 2 sts in the frame and 4 outside it
+          repeat from: 1
+        """)
+  })
+}
+
 test "the message for a bad setting mentions `repeat from:`" with scenarios {
   with_tool(() => {
     result = run_command("", input: "repeat: 1\nlegend:\n. = k\nchart:\n....\n....\n")

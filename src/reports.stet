@@ -70,18 +70,30 @@ fn at_line(file: Str, line: Line, message: Str) -> Text {
 }
 
 fn repeat_text(method: Method, first: Str, last: Int, reason: RepeatError) -> Text {
+  refusal = "can't repeat from {method.row} {first}"
   match reason {
     :no_such_row =>
       "there's no {method.row} {first} to repeat from: the last is {method.row} {last}"
+    :mismatch(used, left) => "{refusal}: {comparison_text(method, first, used, last, left)}"
   }
 }
 
 // The two rows are shown as they are in the chart, with the later one above.
 fn mismatch_text(file: Str, method: Method, mismatch: Mismatch) -> Text {
-  is_framed = mismatch.used.per_repeat > 0 or mismatch.left.per_repeat > 0
-  message = "{method.row} {mismatch.number} uses {count_text(mismatch.used, is_framed)}, "
-    + "but {method.row} {mismatch.previous_number} leaves {count_text(mismatch.left, is_framed)}"
+  message = comparison_text(
+    method,
+    "{mismatch.number}",
+    mismatch.used,
+    mismatch.previous_number,
+    mismatch.left,
+  )
   "{at_line(file, mismatch.source, message)}\n  {mismatch.previous.text}"
+}
+
+fn comparison_text(method: Method, number: Str, used: Count, previous: Int, left: Count) -> Text {
+  is_framed = used.per_repeat > 0 or left.per_repeat > 0
+  "{method.row} {number} uses {count_text(used, is_framed)}, "
+    + "but {method.row} {previous} leaves {count_text(left, is_framed)}"
 }
 
 fn count_text(count: Count, is_framed: Bool) -> Text {

@@ -1,0 +1,39 @@
+import ./pattern { Method }
+import ./reports
+import ./writing
+
+const key = "legend:\n. = k\n- = p\nO = yo\n/ = k2tog\nb = BO\nc = CO\nx = no stitch\nchart:\n"
+
+// The page's last line, or the refusal's words. The chart's rows are listed from row 1 up.
+fn ending(first: Int, rows: [Text], method: Method = :flat, settings: Str = "") -> Text {
+  charted = chart.parse("repeat from: {first}\n{settings}\n{key}{rows.reversed().join("\n")}")
+  knitted = pattern.follow(charted, method) catch PatternError(error) {
+    return reports.pattern_error("f", method, error).lines()[0].trim_prefix("f:1: ")
+  }
+
+  writing.write(none, knitted, :repeats(2)).lines().last() else panic("the page is empty")
+}
+
+const stockinette = "plain rows: stockinette"
+
+test "the first row to repeat has to use what the last one leaves" {
+  expect ending(1, ["..O.", "...."])
+    == "can't repeat from row 1: row 1 uses 3 sts, but row 2 leaves 4 sts"
+  expect ending(2, ["..O.", "./."], :flat, stockinette)
+    == "can't repeat from row 2: row 2 uses 4 sts, but row 4 leaves 3 sts"
+  expect ending(2, ["..", "bb"], :circular)
+    == "can't repeat from round 2: round 2 uses 2 sts, but round 2 leaves 0 sts"
+}
+
+test "the count may change before the repeat, or within it if it comes back" {
+  expect ending(2, ["..O.", "...."], :circular) == "Rep round 2 for pattern."
+  expect ending(1, ["..O.", "./."], :flat, stockinette) == "Rep rows 1-4 for pattern."
+  expect ending(2, [".b", "b", "c"], :circular) == "Rep rounds 2-3 for pattern."
+}
+
+test "the frame may step sideways where the repeat starts again, but not change its width" {
+  expect ending(1, [".|..|.", "|..|.."]) == "Rep rows 1-2 for pattern."
+  expect ending(1, ["|..|.", "|/|.O"])
+    == "can't repeat from row 1: row 1 uses 2 sts in the frame and 1 outside it, "
+      + "but row 2 leaves 1 st in the frame and 2 outside it"
+}
