@@ -12,7 +12,13 @@ pub table Method | row: Str | short_row: Str {
 }
 
 // The source of a plain row is the line of the row below it.
-pub data PatternRow { number: RowNumber, side: Side, worked: WorkedRow, source: Line }
+pub data PatternRow {
+  number: RowNumber,
+  side: Side,
+  worked: WorkedRow,
+  source: Line,
+  is_plain: Bool = false,
+}
 
 pub type Pattern {
   pub readonly method: Method,
@@ -255,7 +261,7 @@ pub fn follow(charted: Chart, method: Method) -> Pattern {
   if counts.uses(rows[0].worked).at(1) == 0 { fail PatternError.nothing_to_cast_on(rows[0].source) }
 
   filled = add_plain_rows(rows, charted, method)
-  repeat_from = row_repeat.first_row(filled, charted)
+  repeat_from = row_repeat.first_row(filled, charted, method)
   Pattern { method, rows: filled, repeat_from }
 }
 
@@ -370,7 +376,7 @@ fn add_plain_rows(
       fail PatternError.unwritable(number, below.source, e)
     }
 
-    rows.push(PatternRow { number, side, worked, source: below.source })
+    rows.push(PatternRow { number, side, worked, source: below.source, is_plain: true })
   }
 
   rows

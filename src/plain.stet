@@ -94,7 +94,7 @@ pub fn row_above(below: WorkedRow, lead: Stitch?, setting: PlainRows, side: Side
   work_above(below, setting, side)
 }
 
-fn has_double_yo(row: WorkedRow, lead: Stitch?) -> Bool {
+pub fn has_double_yo(row: WorkedRow, lead: Stitch?) -> Bool {
   claim result == any repeats: Times { is_doubled(lead, row.in_full(repeats)) }
 
   // A second repeat puts the start of the frame after its end, and a third adds nothing new.

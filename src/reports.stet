@@ -2,6 +2,7 @@
 import ./chart { ChartError, Line }
 import ./counts { Count }
 import ./pattern { Method, Mismatch, PatternError }
+import ./plain { PlainError }
 import ./row_repeat { RepeatError }
 import ./sizes { SizeError }
 import ./writing { multiple_text, stitch_count }
@@ -36,7 +37,7 @@ pub fn pattern_error(file: Str, method: Method, error: PatternError) -> Text {
         + "first row that's worked",
     )
     :unwritable(number, below, reason) =>
-      at_line(file, below, "{method.row} {number} {reason.problem}: draw it, with its number")
+      at_line(file, below, unwritable_text(method, number, reason))
     :unrepeatable(setting, last, reason) =>
       at_line(file, setting.source, repeat_text(method, setting.digits, last, reason))
   }
@@ -69,12 +70,17 @@ fn at_line(file: Str, line: Line, message: Str) -> Text {
   "{file}:{line.number}: {message}\n  {line.text}"
 }
 
+fn unwritable_text(method: Method, number: Int, reason: PlainError) -> Text {
+  "{method.row} {number} {reason.problem}: draw it, with its number"
+}
+
 fn repeat_text(method: Method, first: Str, last: Int, reason: RepeatError) -> Text {
   refusal = "can't repeat from {method.row} {first}"
   match reason {
     :no_such_row =>
       "there's no {method.row} {first} to repeat from: the last is {method.row} {last}"
     :mismatch(used, left) => "{refusal}: {comparison_text(method, first, used, last, left)}"
+    :double_yo(number) => "{refusal}: {unwritable_text(method, number, :double_yo)}"
   }
 }
 

@@ -37,3 +37,22 @@ test "the frame may step sideways where the repeat starts again, but not change 
     == "can't repeat from row 1: row 1 uses 2 sts in the frame and 1 outside it, "
       + "but row 2 leaves 1 st in the frame and 2 outside it"
 }
+
+const double_yo = "has to work into a double yo: draw it, with its number"
+
+test "a plain round can't start the repeat if the last one has a double yo" {
+  rows: List<Text> = each(["....", "....", "/OO/ 4"], ["....", "O./.", "/..O 4"])
+  expect ending(2, rows, :circular, stockinette) == "can't repeat from round 2: round 2 {double_yo}"
+  expect ending(3, rows, :circular, stockinette) == "Rep rounds 3-4 for pattern."
+}
+
+test "a yo that ends the last round is double with one that starts the repeat" {
+  rows: List<Text> = ["/.O", "...", "O./ 4"]
+  expect ending(1, rows, :circular, stockinette) == "can't repeat from round 1: round 2 {double_yo}"
+  expect ending(1, ["/.O", "... 2", "...", "O./ 4"], :circular, stockinette)
+    == "Rep rounds 1-4 for pattern."
+}
+
+test "in flat work, the turn comes between the last row's yo and the first's" {
+  expect ending(1, ["/.O", "...", "/.O 4"], :flat, stockinette) == "Rep rows 1-4 for pattern."
+}
