@@ -94,6 +94,17 @@ pub fn row_above(below: WorkedRow, lead: Stitch?, setting: PlainRows, side: Side
   work_above(below, setting, side)
 }
 
+// Whether a plain row is worked the same from both sides.
+pub fn is_reversible(row: WorkedRow) -> Bool {
+  turned = read_faces(
+    faces_left_by(row.before),
+    faces_left_by(row.repeat),
+    faces_left_by(row.after),
+    :wrong,
+  )
+  row.is_worked_like(turned)
+}
+
 pub fn has_double_yo(row: WorkedRow, lead: Stitch?) -> Bool {
   claim result == any repeats: Times { is_doubled(lead, row.in_full(repeats)) }
 

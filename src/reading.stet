@@ -18,6 +18,15 @@ pub fn WorkedRow.last_stitch(self) -> Stitch? {
   @after.last() else @repeat.last() else @before.last()
 }
 
+// Whether the two have the same stitches at every size, wherever their frames are.
+pub fn WorkedRow.is_worked_like(self, other: WorkedRow) -> Bool {
+  @copied_out(1) == other.copied_out(1) and @copied_out(2) == other.copied_out(2)
+}
+
+fn WorkedRow.copied_out(self, repeats: Times) -> List<Stitch> {
+  @before + @repeat.repeat(repeats) + @after
+}
+
 // The row as it would be drawn with its frame copied out.
 pub spec fn drawn_in_full(row: DrawnRow, repeats: Times) -> [Symbol] {
   row.left + row.frame.repeat(repeats) + row.right
@@ -63,6 +72,11 @@ pub fn read_row(row: DrawnRow, side: Side) -> WorkedRow {
       after: read_back(row.right),
     }
   }
+}
+
+// Whether the row is worked the same from both sides, as some ribs are.
+pub fn is_reversible(row: DrawnRow) -> Bool {
+  read_row(row, :right).is_worked_like(read_row(row, :wrong)) catch NoWrongSide(_) { false }
 }
 
 fn read_front(symbols: [Symbol]) -> List<Stitch> {

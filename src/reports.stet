@@ -80,6 +80,9 @@ fn repeat_text(method: Method, first: Str, last: Int, reason: RepeatError) -> Te
     :no_such_row =>
       "there's no {method.row} {first} to repeat from: the last is {method.row} {last}"
     :mismatch(used, left) => "{refusal}: {comparison_text(method, first, used, last, left)}"
+    :changes_sides =>
+      "{refusal}: it would be worked from the other side after row {last}, so the fabric wouldn't "
+        + "look like the chart: repeat an even number of rows"
     :double_yo(number) => "{refusal}: {unwritable_text(method, number, :double_yo)}"
   }
 }

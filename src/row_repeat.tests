@@ -2,7 +2,8 @@ import ./pattern { Method }
 import ./reports
 import ./writing
 
-const key = "legend:\n. = k\n- = p\nO = yo\n/ = k2tog\nb = BO\nc = CO\nx = no stitch\nchart:\n"
+const key =
+  "legend:\n. = k\n- = p\nO = yo\n/ = k2tog\nb = BO\nc = CO\nx = no stitch\n<> = 1/1 RC\nchart:\n"
 
 // The page's last line, or the refusal's words. The chart's rows are listed from row 1 up.
 fn ending(first: Int, rows: [Text], method: Method = :flat, settings: Str = "") -> Text {
@@ -38,6 +39,33 @@ test "the frame may step sideways where the repeat starts again, but not change 
       + "but row 2 leaves 1 st in the frame and 2 outside it"
 }
 
+fn changes_sides(first: Int, last: Int) -> Text {
+  "can't repeat from row {first}: it would be worked from the other side after row {last}, so the "
+    + "fabric wouldn't look like the chart: repeat an even number of rows"
+}
+
+test "an odd number of flat rows would change sides, but rounds never do" {
+  expect ending(1, ["..", "..", ".."]) == changes_sides(1, 3)
+  expect ending(2, [".."], :flat, stockinette) == changes_sides(2, 2)
+  expect ending(2, ["..", ".."], :flat, "first row: wrong side") == changes_sides(2, 2)
+  expect ending(1, ["<>"]) == changes_sides(1, 1)
+  expect ending(1, ["..", "..", ".."], :circular) == "Rep rounds 1-3 for pattern."
+}
+
+test "rows that are the same from both sides can be repeated, however many there are" {
+  rib = each("..--", "|..--|", ".|.-|-", ".|-.|-", "|.-|.x-", ".|.--.|.--")
+  expect ending(1, [rib]) == "Rep row 1 for pattern."
+  expect ending(2, [rib.replace("-", "."), rib]) == "Rep row 2 for pattern."
+  expect ending(2, [rib, rib], :flat, "plain rows: as set") == "Rep rows 2-4 for pattern."
+}
+
+test "every repeated row has to be the same from both sides, at every size" {
+  expect ending(1, [".-.-."]) == changes_sides(1, 1)
+  expect ending(1, ["|.|-"]) == changes_sides(1, 1)
+  expect ending(1, [".-", "..", ".-"]) == changes_sides(1, 3)
+  expect ending(2, [".-", ".-"], :flat, stockinette) == changes_sides(2, 4)
+}
+
 const double_yo = "has to work into a double yo: draw it, with its number"
 
 test "a plain round can't start the repeat if the last one has a double yo" {
@@ -55,4 +83,10 @@ test "a yo that ends the last round is double with one that starts the repeat" {
 
 test "in flat work, the turn comes between the last row's yo and the first's" {
   expect ending(1, ["/.O", "...", "/.O 4"], :flat, stockinette) == "Rep rows 1-4 for pattern."
+}
+
+test "a plain row can't start a flat repeat above a double yo either" {
+  rows: List<Text> = ["..--", "..--", "b.OO-b 4"]
+  expect ending(2, rows, :flat, "plain rows: as set")
+    == "can't repeat from row 2: row 2 {double_yo}"
 }
