@@ -18,7 +18,7 @@ pub data Plan {
 }
 
 // `text` is the short chart, and `rows` are those of the full one. They stop at a `refusal`.
-pub data Copied { text: Text, rows: List<Row>, refusal: Text? }
+pub data Copied { text: Text, rows: List<Row>, plain_numbers: List<Int>, refusal: Text? }
 
 pub fn copy_out(drawn: [Row], plan: Plan) -> Copied {
   var heading = "plain rows: {plan.kind.words}\n"
@@ -26,6 +26,7 @@ pub fn copy_out(drawn: [Row], plan: Plan) -> Copied {
   heading += knitter.chart_text([], plan.starts_on_wrong_side)
 
   var lines = List<Text>(), rows = List<Row>(), refusals = List<Text>()
+  var plain_numbers = List<Int>()
   for index, row in drawn {
     rows.push(row)
     numbered = knitter.row_line(row, rows.size)
@@ -49,9 +50,15 @@ pub fn copy_out(drawn: [Row], plan: Plan) -> Copied {
     }
 
     rows.push(draw_above(row, plan))
+    plain_numbers.push(rows.size)
   }
 
-  Copied { text: heading + lines.reversed().join("\n"), rows, refusal: refusals.first() }
+  Copied {
+    text: heading + lines.reversed().join("\n"),
+    rows,
+    plain_numbers,
+    refusal: refusals.first(),
+  }
 }
 
 fn is_plain(number: Int, plan: Plan) -> Bool {
@@ -61,19 +68,26 @@ fn is_plain(number: Int, plan: Plan) -> Bool {
 fn problem_above(rows: [Row], plan: Plan) -> Text? {
   top = rows[rows.size - 1]
   if left_by(top.left + top.frame + top.right).is_empty() { return "has no stitches to work" }
-
-  for repeats in 1..=3 {
-    fabric = knitter.charted_stitches(rows, repeats, plan.is_circular, plan.starts_on_wrong_side)
-    worked = fabric.flat_map(row => row.stitches + if plan.is_circular { [] } else { ["turn"] })
-    start = worked.size - fabric[rows.size - 1].stitches.size - if plan.is_circular { 0 } else { 1 }
-    for at in max(start, 1)..worked.size {
-      if worked[at - 1] == "yo" and worked[at] == "yo" { return "has to work into a double yo" }
-    }
-  }
+  if has_double_yo(rows, plan.is_circular) { return "has to work into a double yo" }
 
   is_narrow = left_by(top.left).size < plan.edge or left_by(top.right).size < plan.edge
   if is_narrow and not left_by(top.frame).is_empty() { return "has its garter edge in the frame" }
   none
+}
+
+// Whether the top row has a yo that's worked straight after another. Which side it's worked from
+// makes no difference.
+pub fn has_double_yo(rows: [Row], is_circular: Bool) -> Bool {
+  for repeats in 1..=3 {
+    fabric = knitter.charted_stitches(rows, repeats, is_circular, starts_on_wrong_side: false)
+    worked = fabric.flat_map(row => row.stitches + if is_circular { [] } else { ["turn"] })
+    start = worked.size - fabric[rows.size - 1].stitches.size - if is_circular { 0 } else { 1 }
+    for at in max(start, 1)..worked.size {
+      if worked[at - 1] == "yo" and worked[at] == "yo" { return true }
+    }
+  }
+
+  false
 }
 
 fn draw_above(row: Row, plan: Plan) -> Row {

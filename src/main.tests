@@ -2,6 +2,7 @@
 import server/scenarios { CommandResult, run_command, start_command, write_file }
 import ./copyist { Kind, Plan }
 import ./knitter { Row, Square, Sketch }
+import ./repeater { Piece }
 
 const lace = """
   title: Little lace
@@ -649,6 +650,70 @@ test "a plain row is refused exactly when it can't be written, wherever the caus
   for edge in 0..=1 {
     check_plain_rows([row], Plan { kind: :as_set, edge, is_circular: edge == 0 })
   }
+}
+
+// From any row, and from one too many, the setting has to add its line to the page and change
+// nothing else, or bring the model's refusal.
+fn check_repeats(text: Str, piece: Piece) {
+  method: Method = if piece.is_circular { :circular } else { :flat }
+  requests: List<Request?> = [none, some(:repeats(2)), some(:width(12))]
+  without = requests.map(request => outcome(text, method, request))
+  for first in 1..=piece.rows.size + 1 {
+    objection = repeater.objection(piece, first)
+    for index, request in requests {
+      found = outcome("repeat from: {first}\n{text}", method, request)
+      if objection is some(words) {
+        expect found.starts_with("f:1: ") and found.ends_with("\n  repeat from: {first}")
+        expect found.contains(words)
+      } else if without[index].contains("Cast on ") {
+        expect found == without[index] + repeater.closing_line(piece, first)
+      } else {
+        expect found == without[index]
+      }
+    }
+  }
+}
+
+// The rows are tried as a whole chart, and with plain rows between them.
+fn check_repeats_of(rows: [Row], plan: Plan) {
+  if (rows[0].left + rows[0].frame + rows[0].right).all(square => square.uses == 0) { return }
+
+  piece = Piece {
+    rows,
+    is_circular: plan.is_circular,
+    starts_on_wrong_side: plan.starts_on_wrong_side,
+  }
+
+  check_repeats(knitter.chart_text(rows, plan.starts_on_wrong_side), piece)
+
+  short = copyist.copy_out(rows, plan)
+  if short.refusal is not none { return }
+  check_repeats(short.text, Piece { ..piece, rows: short.rows, plain_numbers: short.plain_numbers })
+}
+
+test "rows are repeated exactly when working them again would make the chart" (
+  sketch: Sketch,
+  plan: Plan,
+) {
+  check_repeats_of(knitter.draw(Sketch { ..sketch, height: 1 + sketch.height % 6 }), plan)
+}
+
+// Generated rows seldom come back to their first count, or read the same from both sides. These all
+// keep the count, and have a yo in each place that matters. The top one is drawn as row 4.
+test "a repeat is refused exactly when it changes sides or meets a double yo" {
+  kinds = [
+    Row { left: [:knit], frame: [:knit, :purl], right: [:purl] },
+    Row { left: [:over], frame: [:knit, :purl], right: [:right] },
+    Row { left: [:right], frame: [:knit, :purl], right: [:over] },
+    Row { left: [:knit], frame: [:bind_off, :over, :over, :bind_off], right: [:purl] },
+  ]
+
+  check_repeats_of([each(kinds), each(kinds), each(kinds)], Plan {
+    kind: :as_set,
+    edge: 0,
+    is_circular: each(false, true),
+    drawn_anyway: [2],
+  })
 }
 
 test "a width that's refused comes with the nearest that can be knitted" (
