@@ -19,6 +19,38 @@ pub proof fn repeats_multiply<T: Exact>(items: [T], a: Int, b: Int) {
   }
 }
 
+// Two lists with a repeated part are always equal, if they're equal with one repeat and with two.
+pub proof fn two_repeats_settle<T: Exact>(
+  a: [T],
+  x: [T],
+  b: [T],
+  c: [T],
+  y: [T],
+  d: [T],
+  times: Int,
+) {
+  require times >= 1, a.size <= c.size
+  require identical(a + x + b, c + y + d), identical(a + x + x + b, c + y + y + d)
+  claim identical(a + x.repeat(times) + b, c + y.repeat(times) + d)
+
+  // One repeat starts `gap` later than the other, and any number of them can slide across that.
+  gap = c[a.size..]
+  prove identical(c, a + gap)
+  prove identical(x + b, gap + y + d)
+  prove identical(x + x + b, gap + y + y + d)
+  prove identical(x + gap + y + d, gap + y + y + d)
+  prove identical(x + gap, gap + y)
+  repeats_slide(x, gap, y, times - 1)
+}
+
+proof fn repeats_slide<T: Exact>(x: [T], gap: [T], y: [T], times: Int) {
+  require times >= 0, identical(x + gap, gap + y)
+  decreases times
+  claim identical(x.repeat(times) + gap, gap + y.repeat(times))
+
+  if times > 0 { repeats_slide(x, gap, y, times - 1) }
+}
+
 pub proof fn reversed_repeats<T: Exact>(items: [T], times: Int) {
   require times >= 0
   decreases times

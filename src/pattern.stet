@@ -32,6 +32,11 @@ pub type Pattern {
   claim every repeats: Times { counts.uses_at(@rows[0].worked, repeats) > 0 }
   // No row runs out of stitches or has any left over, at any size.
   claim every i in 1..@rows.size { counts.follows(@rows[i - 1].worked, @rows[i].worked) }
+  // The rows to repeat are on the page, and going back to the first runs out of no stitches and
+  // leaves none over, at any size.
+  claim if @repeat_from is some(first) {
+    first <= @rows.size and counts.follows(@rows[@rows.size - 1].worked, @rows[first - 1].worked)
+  }
 
 // Row `number` doesn't use the stitches that the one drawn below it leaves.
 pub data Mismatch {
@@ -66,6 +71,7 @@ pub proof fn only_flat_work_is_turned(number: RowNumber, next: RowNumber, first_
 // `row` is the chart's row at `index`, read from the side that faces the knitter.
 pub spec fn is_reading_of(row: PatternRow, charted: Chart, index: Size, method: Method) -> Bool {
   index < charted.rows.size
+    and not row.is_plain
     and row.number == charted.rows[index].number
     and row.source == charted.rows[index].source
     and row.side == side_of(row.number, method, charted.first_side)
@@ -145,6 +151,7 @@ pub spec fn is_plain_row(
   method: Method,
 ) -> Bool {
   charted.plain is some(setting)
+    and row.is_plain
     and below.side == :right
     and row.side == side_of(row.number, method, charted.first_side)
     and plain.is_above(row.worked, below.worked, setting, row.side)
@@ -223,15 +230,36 @@ pub fn follow(charted: Chart, method: Method) -> Pattern {
       and is_first_unwritable(number, line, reason, readings, charted, method)
   }
 
+  // The page repeats from the row that the chart gives, and only if nothing stands in the way.
+  claim if succeeds {
+    match charted.repeat_from {
+      none => result.repeat_from is none
+      some(given) => result.repeat_from is some(number)
+        and given.digits.parse_digits(10) == some(number)
+        and row_repeat.is_verdict(none, given.digits, result.rows, charted, method)
+    }
+  }
+
+  // A repeat is only refused once all the plain rows have been written.
+  claim if fails PatternError.unrepeatable(given, last, reason) {
+    charted.repeat_from == some(given)
+      and read_rows(charted, method) returns readings
+      and all_fit(readings)
+      and add_plain_rows(readings, charted, method) returns page_rows
+      and is_filled_in(page_rows, readings, charted, method)
+      and last == page_rows.size
+      and row_repeat.is_verdict(reason, given.digits, page_rows, charted, method)
+  }
+
   // `is_reading_of` would let a stitch with no wrong-side form be left out, like a placeholder.
   claim if succeeds {
     every i in 0..charted.rows.size { not is_irreversible(charted, i, method) }
   }
 
   // A chart whose rows can all be read is only refused if one of them doesn't fit, if row 1 uses
-  // no stitches, or else if a plain row can't be written.
+  // no stitches, or else if a plain row can't be written or the rows can't be repeated.
   claim if read_rows(charted, method) returns readings {
-    (succeeds or fails PatternError.unwritable(_, _, _))
+    (succeeds or fails PatternError.unwritable(_, _, _) or fails PatternError.unrepeatable(_, _, _))
       == (all_fit(readings) and counts.uses_at(readings[0].worked, 1) > 0)
   }
 
@@ -261,8 +289,12 @@ pub fn follow(charted: Chart, method: Method) -> Pattern {
   if counts.uses(rows[0].worked).at(1) == 0 { fail PatternError.nothing_to_cast_on(rows[0].source) }
 
   filled = add_plain_rows(rows, charted, method)
-  repeat_from = row_repeat.first_row(filled, charted, method)
-  Pattern { method, rows: filled, repeat_from }
+  setting = charted.repeat_from else return Pattern { method, rows: filled, repeat_from: none }
+  first = row_repeat.first_row(setting.digits, filled, charted, method) catch e {
+    fail PatternError.unrepeatable(setting, filled.size, e)
+  }
+
+  Pattern { method, rows: filled, repeat_from: first }
 }
 
 fn read_rows(charted: Chart, method: Method) -> List<PatternRow> {

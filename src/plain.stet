@@ -94,14 +94,29 @@ pub fn row_above(below: WorkedRow, lead: Stitch?, setting: PlainRows, side: Side
   work_above(below, setting, side)
 }
 
-// Whether a plain row is worked the same from both sides.
+// At every size, a plain row is the same when it's read backward with k and p exchanged.
+pub spec fn is_same_from_both_sides(row: WorkedRow) -> Bool {
+  every repeats: Times {
+    row.in_full(repeats) == worked_from(on_needle(row.in_full(repeats)), :wrong)
+  }
+}
+
 pub fn is_reversible(row: WorkedRow) -> Bool {
+  claim result == is_same_from_both_sides(row)
+
   turned = read_faces(
     faces_left_by(row.before),
     faces_left_by(row.repeat),
     faces_left_by(row.after),
     :wrong,
   )
+
+  prove every repeats: Times {
+    turned.in_full(repeats) == worked_from(on_needle(row.in_full(repeats)), :wrong)
+  } by {
+    lemmas.flat_map_parts(row.before, row.repeat, repeats, row.after, stitch => stitch.faces())
+  }
+
   row.is_worked_like(turned)
 }
 

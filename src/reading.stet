@@ -20,10 +20,15 @@ pub fn WorkedRow.last_stitch(self) -> Stitch? {
 
 // Whether the two have the same stitches at every size, wherever their frames are.
 pub fn WorkedRow.is_worked_like(self, other: WorkedRow) -> Bool {
+  claim result == every repeats: Times { @in_full(repeats) == other.in_full(repeats) }
+
+  proof two_sizes_settle(self, other)
   @copied_out(1) == other.copied_out(1) and @copied_out(2) == other.copied_out(2)
 }
 
 fn WorkedRow.copied_out(self, repeats: Times) -> List<Stitch> {
+  claim result == @in_full(repeats)
+
   @before + @repeat.repeat(repeats) + @after
 }
 
@@ -74,8 +79,18 @@ pub fn read_row(row: DrawnRow, side: Side) -> WorkedRow {
   }
 }
 
-// Whether the row is worked the same from both sides, as some ribs are.
+// The row is worked the same from both sides at every size, as some ribs are.
+pub spec fn is_same_from_both_sides(row: DrawnRow) -> Bool {
+  not (row.left + row.frame + row.right).any(symbol => symbol.meaning is :stitch(_, none))
+    and every repeats: Times {
+      drawn_in_full(row, repeats).reversed().filter_map(from_front)
+        == drawn_in_full(row, repeats).filter_map(from_back)
+    }
+}
+
 pub fn is_reversible(row: DrawnRow) -> Bool {
+  claim result == is_same_from_both_sides(row)
+
   read_row(row, :right).is_worked_like(read_row(row, :wrong)) catch NoWrongSide(_) { false }
 }
 
@@ -131,5 +146,21 @@ proof fn reads_in_parts(row: DrawnRow) {
         + row.right.filter_map(from_back)
   } by {
     lemmas.filter_map_parts(row.left, row.frame, repeats, row.right, from_back)
+  }
+}
+
+proof fn two_sizes_settle(a: WorkedRow, b: WorkedRow) {
+  claim every repeats: Times {
+    if a.in_full(1) == b.in_full(1) and a.in_full(2) == b.in_full(2) {
+      a.in_full(repeats) == b.in_full(repeats)
+    }
+  } by {
+    if a.in_full(1) == b.in_full(1) and a.in_full(2) == b.in_full(2) {
+      if a.before.size <= b.before.size {
+        lemmas.two_repeats_settle(a.before, a.repeat, a.after, b.before, b.repeat, b.after, repeats)
+      } else {
+        lemmas.two_repeats_settle(b.before, b.repeat, b.after, a.before, a.repeat, a.after, repeats)
+      }
+    }
   }
 }

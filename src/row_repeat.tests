@@ -1,4 +1,4 @@
-import ./pattern { Method }
+import ./pattern { Method, PatternError }
 import ./reports
 import ./writing
 
