@@ -33,12 +33,9 @@ pub proof fn two_repeats_settle<T: Exact>(
   require identical(a + x + b, c + y + d), identical(a + x + x + b, c + y + y + d)
   claim identical(a + x.repeat(times) + b, c + y.repeat(times) + d)
 
-  // One repeat starts `gap` later than the other, and any number of them can slide across that.
   gap = c[a.size..]
-  prove identical(c, a + gap)
-  prove identical(x + b, gap + y + d)
-  prove identical(x + x + b, gap + y + y + d)
-  prove identical(x + gap + y + d, gap + y + y + d)
+
+  // One repeat starts `gap` later than the other. It can slide across that, so any number can.
   prove identical(x + gap, gap + y)
   repeats_slide(x, gap, y, times - 1)
 }
