@@ -52,3 +52,13 @@ test "$(tail -n 1 out)" = 'Row 200000 (WS): rep row 2.'
 } > cabled
 "$PROGRAM" cabled > out
 test "$(tail -n 1 out)" = 'Row 2 (WS): k65535, *k1, p65534; rep from * to last 65535 sts, k65535.'
+
+# An odd number of rows to repeat, so that each is read from both sides, drawn and plain alike.
+{ printf "plain rows: as set\nrepeat from: 2\n$heading"; copies 100000 '.|.-|-\n'; } > ribbed
+"$PROGRAM" ribbed --width 2000000000002 > out
+test "$(tail -n 1 out)" = 'Rep rows 2-200000 for pattern.'
+
+# One row of a million squares to repeat.
+{ printf 'repeat from: 1\n'; cat wide; } > repeated
+"$PROGRAM" repeated > out
+test "$(tail -n 1 out)" = 'Rep row 1 for pattern.'
