@@ -217,7 +217,21 @@ test "a row that only ends by binding off needs no note" with scenarios {
       Row 1 (RS): k4, BO2. (4 sts)
       Row 2 (WS): BO4. (0 sts)
       """)
+  })
+}
+
+test "a round that ends by binding off needs the note, even if it's the last" with scenarios {
+  with_tool(() => {
+    expect run_command("--circular", input: "plain rows: stockinette\n{edging_key}bb......\n")
+      == printed("""
+        Note: BO counts only the sts bound off. The st left on the right needle is counted in the sts that follow.
+        Cast on 8 sts.
+        Join to work in the round.
+        Rnd 1: k6, BO2. (6 sts)
+        Rnd 2: k6.
+        """)
     expect run_command("--circular --repeats 1", input: "{edging_key}|bb...|\n") == printed("""
+      Note: BO counts only the sts bound off. The st left on the right needle is counted in the sts that follow.
       Cast on 5 sts.
       Join to work in the round.
       Rnd 1: k3, BO2. (3 sts)
