@@ -1,5 +1,5 @@
-// Binding off leaves a stitch on the right needle. If the row goes on, the knitter has to be told
-// how that one is counted.
+// Binding off leaves a stitch on the right needle. If the work goes on without a turn, the knitter
+// has to be told how that one is counted.
 import ./pattern { Pattern }
 import ./reading { WorkedRow }
 import ./sizes { Sizing }
@@ -12,8 +12,16 @@ pub spec fn goes_on(worked: [Stitch]) -> Bool {
   }
 }
 
+// The row has a BO, and leaves stitches.
+pub spec fn binds_off_part(worked: [Stitch]) -> Bool {
+  worked.any(stitch => stitch.name == "BO") and worked.sum(stitch => Int(stitch.makes)) > 0
+}
+
 pub spec fn needs_note_at(knitted: Pattern, repeats: Times) -> Bool {
-  any row in knitted.rows { goes_on(row.worked.in_full(repeats)) }
+  any row in knitted.rows {
+    worked = row.worked.in_full(repeats)
+    goes_on(worked) or knitted.method == :circular and binds_off_part(worked)
+  }
 }
 
 pub fn needs_note(knitted: Pattern, sizing: Sizing) -> Bool {

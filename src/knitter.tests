@@ -202,16 +202,21 @@ fn square_named(name: Str) -> Square {
 
 pub fn used(names: [Text]) -> Int { names.sum(name => square_named(name).uses) }
 
+fn made(names: [Text]) -> Int { names.sum(name => square_named(name).makes) }
+
 const note_line = "Note: BO counts only the sts bound off. The st left on the right needle is "
   + "counted in the sts that follow.\n"
 
 pub fn has_note(page: Str) -> Bool { page.starts_with(note_line) }
 
-// Whether the knitter ever goes on from binding off to another stitch of the same row.
+// Whether the knitter ever goes on from binding off to another stitch, with no turn between. A
+// round runs on into any stitches that it leaves.
 pub fn needs_note(fabric: [KnittedRow]) -> Bool {
   for row in fabric {
-    for at in 1..row.stitches.size {
-      if row.stitches[at - 1] == "BO" and row.stitches[at] != "BO" { return true }
+    runs_on = row.label.starts_with("Rnd") and made(row.stitches) > 0
+    worked = row.stitches + if runs_on { ["the next round"] } else { [] }
+    for at in 1..worked.size {
+      if worked[at - 1] == "BO" and worked[at] != "BO" { return true }
     }
   }
 
@@ -241,14 +246,14 @@ pub fn knit(page: Str, size: Int? = none) -> List<KnittedRow> {
     worked = work(text, on_needle)
     if used(worked) != on_needle { panic("{line} doesn't use {on_needle} stitches") }
 
-    made = worked.sum(name => square_named(name).makes)
+    left = made(worked)
     if note?.strip_prefix(" (") is some(count) {
-      if count_at(count.trim_suffix(")"), size) != made { panic("{line} makes {made} stitches") }
-    } else if made != on_needle {
+      if count_at(count.trim_suffix(")"), size) != left { panic("{line} makes {left} stitches") }
+    } else if left != on_needle {
       panic("{line} doesn't say that the count changes")
     }
 
-    on_needle = made
+    on_needle = left
     texts.push(text)
     fabric.push(KnittedRow { label, stitches: worked })
   }

@@ -220,6 +220,17 @@ test "a row that only ends by binding off needs no note" with scenarios {
   })
 }
 
+test "a round that binds off every stitch needs no note" with scenarios {
+  with_tool(() => {
+    expect run_command("--circular", input: "{edging_key}|bb|b\n|..|.\n") == printed("""
+      Cast on a multiple of 2 sts plus 1 (3, 5, 7, ...).
+      Join to work in the round.
+      Rnd 1: k to end.
+      Rnd 2: BO to end. (0 sts)
+      """)
+  })
+}
+
 test "a round that ends by binding off needs the note, even if it's the last" with scenarios {
   with_tool(() => {
     expect run_command("--circular", input: "plain rows: stockinette\n{edging_key}bb......\n")
@@ -597,7 +608,8 @@ test "a knitter can work every stitch from either side" {
   check_knitting([row], each(1, 3), :flat, starts_on_wrong_side: each(false, true))
 }
 
-// What follows a bind-off may be across a placeholder, a side of the frame or the end of a repeat.
+// What follows a bind-off may be across a placeholder, a side of the frame, or the end of a repeat
+// or of a round.
 test "a page has the note exactly when a stitch follows a bind-off, wherever that is" {
   kinds = [Square.bind_off, :knit, :over, :blank]
   row = Row { left: [each(kinds)], frame: [each(kinds), each(kinds)], right: [each(kinds)] }
@@ -607,6 +619,8 @@ test "a page has the note exactly when a stitch follows a bind-off, wherever tha
     for starts_on_wrong_side in [false, true] {
       check_knitting([row], repeats, :flat, starts_on_wrong_side)
     }
+
+    check_knitting([row], repeats, :circular, starts_on_wrong_side: false)
   }
 }
 
