@@ -15,7 +15,8 @@
 4. Shortened instructions, worked out in full, are exactly the charted row.
 5. A repeat never cuts through a wide symbol.
 6. I get exactly the width that I asked for, or I'm told that the chart can't make it.
-7. If a stitch follows a bind-off in any row that I'm to work, the page tells me how to count it.
+7. If a stitch follows a bind-off in any row that I'm to work, or a round has a bind-off and leaves
+   stitches, the page tells me how to count it.
 8. I'm never told to cast on no stitches.
 9. The page for a chart with plain rows is, word for word, the one I'd get by drawing them all myself.
 10. A plain row never changes the stitch count, and every drawn row keeps its number.
@@ -53,7 +54,7 @@
 - A row that's longer than 30 bytes, and worded like an earlier one, is written as "rep row N".
 - A row ends with its stitch count only if it changes the count.
 - Only a stitch that's worked as `BO` brings the note on binding off. One with a name of its own
-  doesn't, even if it makes no stitch, and nor does a BO that ends a round before another begins.
+  doesn't, even if it makes no stitch.
 - `garter edge:` may come before or after `plain rows:`. That it's alone is only reported if the other
   settings can be read.
 - A plain row is made of the standard k and p, even if the legend has neither, or gives them another

@@ -1,5 +1,7 @@
 // Binding off leaves a stitch on the right needle. If the work goes on without a turn, the knitter
 // has to be told how that one is counted.
+import ./counts
+import ./lemmas
 import ./pattern { Pattern }
 import ./reading { WorkedRow }
 import ./sizes { Sizing }
@@ -37,6 +39,14 @@ pub fn needs_note(knitted: Pattern, sizing: Sizing) -> Bool {
   }
 
   knitted.rows.any(row => row_goes_on(row.worked, repeats))
+    or knitted.method == :circular and knitted.rows.any(row => row_binds_off_part(row.worked))
+}
+
+fn row_binds_off_part(row: WorkedRow) -> Bool {
+  claim every repeats: Times { result == binds_off_part(row.in_full(repeats)) }
+
+  (row.before.any(is_bind_off) or row.repeat.any(is_bind_off) or row.after.any(is_bind_off))
+    and counts.makes(row).at(1) > 0
 }
 
 fn row_goes_on(row: WorkedRow, repeats: Times) -> Bool {
@@ -70,7 +80,20 @@ proof fn two_repeats_cover_all(knitted: Pattern) {
     } by {
       two_repeats_decide(row.worked, repeats)
     }
+
+    prove every row in knitted.rows {
+      binds_off_part(row.worked.in_full(repeats)) == binds_off_part(row.worked.in_full(2))
+    } by {
+      binds_off_part_at_any_size(row.worked, repeats)
+    }
   }
+}
+
+proof fn binds_off_part_at_any_size(row: WorkedRow, repeats: Times) {
+  claim binds_off_part(row.in_full(repeats)) == binds_off_part(row.in_full(2))
+
+  lemmas.sum_parts(row.before, row.repeat, repeats, row.after, stitch => Int(stitch.makes))
+  lemmas.sum_parts(row.before, row.repeat, 2, row.after, stitch => Int(stitch.makes))
 }
 
 proof fn two_repeats_decide(row: WorkedRow, repeats: Times) {
