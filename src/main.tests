@@ -250,6 +250,26 @@ test "a round that ends by binding off needs the note, even if it's the last" wi
   })
 }
 
+test "a bind-off that's spelled out is a BO" with scenarios {
+  with_tool(() => {
+    cast_off = "legend:\n. = k\nz = Cast Off, uses 1, makes 0\nchart:\nz...\n..zz..\n"
+    expect run_command("", input: cast_off) == printed("""
+      Note: BO counts only the sts bound off. The st left on the right needle is counted in the sts that follow.
+      Cast on 6 sts.
+      Row 1 (RS): k2, BO2, k2. (4 sts)
+      Row 2 (WS): BO1, p3. (3 sts)
+      """)
+
+    bind_off = "legend:\n. = k\n- = p\nz = bind-off\nchart:\n2zzzz\n1 - ...\n"
+    expect run_command("--circular", input: bind_off) == printed("""
+      Cast on 4 sts.
+      Join to work in the round.
+      Rnd 1: k3, p1.
+      Rnd 2: BO4. (0 sts)
+      """)
+  })
+}
+
 const no_cast_on = "uses no stitches: leave the cast-on out of the chart, and start with the first "
   + "row that's worked"
 
