@@ -22,6 +22,45 @@ test meaning_of {
   "B = MB, wrong side MBP, makes 1, uses 1" => :stitch(bobble, "MBP")
 }
 
+// What an entry means, or the words that refuse it.
+fn verdict_on(entry: Str) -> (Meaning?, Text) {
+  (some(meaning_of(entry)), "") catch e { (none, e.message()) }
+}
+
+// The bits of `capitals` say which letters are in upper case.
+test "a stitch that's spelled out is read as its short name is, wherever it stands" (capitals: u8) {
+  (words, short) = each(("cast off", "BO"), ("bind off", "BO"), ("cast on", "CO"))
+  var spelled = ""
+  for at, letter in words.char_list() {
+    spelled += if (capitals >> at) % 2 == 1 { "{letter}".upper_ascii() } else { "{letter}" }
+  }
+
+  entries = [
+    "z = #",
+    "z = #, uses 1, makes 0",
+    "z = #, uses 0, makes 1",
+    "z = #, makes 3",
+    "z = #, wrong side #",
+    "z = #, wrong side other",
+    "z = other, uses 1, makes 0, wrong side #",
+    "z = yo, wrong side #",
+    "z = k, wrong side #",
+  ]
+
+  for gap in [" ", "-", " \t "] {
+    for entry in entries {
+      expect verdict_on(entry.replace("#", spelled.replace(" ", gap)))
+        == verdict_on(entry.replace("#", short))
+    }
+  }
+}
+
+test "a name that's only like one of those is a name of its own" {
+  name = each("castoff", "cast - off", "cast-off2", "cast off loosely", "bind on", "k-tbl")
+  expect meaning_of("z = {name}, uses 2, makes 0")
+    == :stitch(Stitch { name, uses: 2, makes: 0 }, none)
+}
+
 test "a malformed entry is refused" {
   expect meaning_of(each("", "O", "O =", "O yo", "O=yo", "O = , uses 1")) fails :bad_entry
   expect meaning_of(each("| = k", "<2> = k")) fails :reserved_character
