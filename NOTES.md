@@ -39,6 +39,8 @@
 - In circular work, `first row: wrong side` only chooses which rounds are plain.
 - The names of standard stitches and cables are read in any case, and written in their usual one.
   Other names are kept as they are, so `MB` and `mb` are two stitches.
+- The hyphen in `cast-off`, `bind-off` and `cast-on` is the ASCII one, with no space beside it. A
+  refusal calls those stitches `BO` and `CO`, as the page does.
 - One name has one pair of counts, on either side of the work, and each count is at most 65,535.
 - A stitch's name can't contain `( ) [ ] * ; ,` or be written as a run is, like `k2`. Nor can it have
   the words `to end` or `to last`, or `rep` or `repeat` before a row, a round or `from`.
@@ -53,8 +55,6 @@
 - Apart from the frame, no group of more than 256 stitches is looked for.
 - A row that's longer than 30 bytes, and worded like an earlier one, is written as "rep row N".
 - A row ends with its stitch count only if it changes the count.
-- Only a stitch that's worked as `BO` brings the note on binding off. One with a name of its own
-  doesn't, even if it makes no stitch.
 - `garter edge:` may come before or after `plain rows:`. That it's alone is only reported if the other
   settings can be read.
 - A plain row is made of the standard k and p, even if the legend has neither, or gives them another

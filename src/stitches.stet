@@ -75,7 +75,15 @@ pub fn is_counted(name: Str) -> Bool {
 
 // Finds a standard stitch or a cable, whatever the case of the name's letters.
 pub fn find_known(name: Str) -> Stitch? {
-  if find_standard(name) is some(standard) { standard.stitch() } else { find_cable(name)?.stitch }
+  standard = find_standard(name) else spelled_out(name.lower_ascii())
+  if standard is some(found) { found.stitch() } else { find_cable(name)?.stitch }
+}
+
+// A legend may use these names, but the page never does.
+table spelled_out(name: Str) -> Standard? {
+  "cast off" or "cast-off" or "bind off" or "bind-off" => :bind_off
+  "cast on" or "cast-on" => :cast_on
+  _                      => none
 }
 
 // How each stitch that this one makes looks from the front, from right to left.
