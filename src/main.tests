@@ -413,6 +413,30 @@ test "a double yo is refused below a plain row, even if this size has none" with
   })
 }
 
+const yarn_key =
+  "plain rows: stockinette\nlegend:\n. = k\n/ = k2tog\n\\ = ssk\nO = yo\nc = cast on\n"
+    + "W = yfwd, uses 0, makes 1\nD = yo twice, uses 0, makes 2\nm = pm, uses 0, makes 0\nchart:\n"
+
+test "a double yo is refused by any name, and with a marker in it" with scenarios {
+  with_tool(() => {
+    problem = "has to work into a double yo: draw it, with its number"
+    row = each("./WW\\.", "./D\\.", "./OmO\\.", "./WmO\\.")
+    expect run_command("", input: yarn_key + row) == refused("stdin:12: row 2 {problem}\n  {row}")
+    expect run_command("--circular --width 16", input: "{yarn_key}|/D\\|")
+      == refused("stdin:12: round 2 {problem}\n  |/D\\|")
+  })
+}
+
+test "one yarn over isn't double, and a cast-on isn't one at all" with scenarios {
+  with_tool(() => {
+    expect run_command("", input: "{yarn_key}.W/m.cc.\n") == printed("""
+      Cast on 5 sts.
+      Row 1 (RS): k1, CO2, k1, pm, k2tog, yfwd, k1. (7 sts)
+      Row 2 (WS): p7.
+      """)
+  })
+}
+
 test "a mismatch across a plain row shows the two drawn rows" with scenarios {
   with_tool(() => {
     expect run_command("", input: "plain rows: stockinette\n{lace_key}.O/.. 3\n..O/.. 1\n")
