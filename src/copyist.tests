@@ -75,19 +75,28 @@ fn problem_above(rows: [Row], plan: Plan) -> Text? {
   none
 }
 
-// Whether the top row has a yo that's worked straight after another. Which side it's worked from
-// makes no difference.
+// Whether the top row ever leaves a loop of yarn on the needle straight after another. Which side
+// it's worked from makes no difference.
 pub fn has_double_yo(rows: [Row], is_circular: Bool) -> Bool {
   for repeats in 1..=3 {
     fabric = knitter.charted_stitches(rows, repeats, is_circular, starts_on_wrong_side: false)
     worked = fabric.flat_map(row => row.stitches + if is_circular { [] } else { ["turn"] })
     start = worked.size - fabric[rows.size - 1].stitches.size - if is_circular { 0 } else { 1 }
-    for at in max(start, 1)..worked.size {
-      if worked[at - 1] == "yo" and worked[at] == "yo" { return true }
+    var loops = 0
+    for at, name in worked {
+      if name == "pm" { continue }
+      loops = if loops_of(name) == 0 { 0 } else { loops + loops_of(name) }
+      if at >= start and loops >= 2 { return true }
     }
   }
 
   false
+}
+
+table loops_of(name: Str) -> Int {
+  "yo" or "yfwd" or "yrn" => 1
+  "yo twice" or "yy"      => 2
+  _                       => 0
 }
 
 fn draw_above(row: Row, plan: Plan) -> Row {

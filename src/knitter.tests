@@ -38,6 +38,9 @@ pub table Square    | drawing: Str | entry: Str                                 
   cross_right       | "[>]"        | "2/1 RPC, wrong side T3R"                  | "2/1 RPC"   | "T3R"       | 3         | 3
   cross_left        | "[<]"        | "2/1 LPC, wrong side T3L"                  | "2/1 LPC"   | "T3L"       | 3         | 3
   cross_three       | "[=]"        | "1/2/3 LPC, wrong side T6L"                | "1/2/3 LPC" | "T6L"       | 6         | 6
+  forward           | "F"          | "yfwd, uses 0, makes 1, wrong side yrn"    | "yfwd"      | "yrn"       | 0         | 1
+  over_twice        | "D"          | "yo twice, uses 0, makes 2, wrong side yy" | "yo twice"  | "yy"        | 0         | 2
+  marker            | "!"          | "pm, uses 0, makes 0, wrong side pm"       | "pm"        | "pm"        | 0         | 0
 }
 
 pub type Few = Int where 1 <= it <= 5

@@ -724,6 +724,47 @@ test "a plain row is refused exactly when it can't be written, wherever the caus
   }
 }
 
+test "a double yo is found in any part of a row, whatever it's made of" {
+  kinds = [Square.knit, :over, :forward, :marker]
+  row = Row { left: [:knit, each(kinds)], frame: [each(kinds), each(kinds)], right: [each(kinds)] }
+  check_plain_rows([row], Plan { kind: :stockinette, edge: 0 })
+}
+
+test "a double yo is found by what any stitch does beside a yo, or between two" {
+  square = each(Square.all)
+  for left in [[:knit, square, :knit], [:knit, square, :over], [Square.over, square, :over]] {
+    check_plain_rows([Row { left, frame: [], right: [:knit] }], Plan { kind: :garter, edge: 0 })
+  }
+}
+
+// A row that uses and leaves four stitches. It binds off as many as its two ends make.
+fn row_with_ends(left: [Square], right: [Square]) -> Row {
+  added = (left + right).sum(square => square.makes)
+  middle = List.filled(added, Square.bind_off) + List.filled(4 - added, Square.knit)
+  Row { left: left + middle + right, frame: [], right: [] }
+}
+
+test "a double yo is found where two rounds meet, on the way up or on going back" {
+  ends: List<List<Square>> = [
+    [:over],
+    [:forward],
+    [:over_twice],
+    [:make],
+    [:marker],
+    [:marker, :over],
+    [:forward, :marker],
+  ]
+
+  (left, right) = (each(ends), each(ends))
+  (starting, ending) = (row_with_ends([], right), row_with_ends(left, []))
+  plan = Plan { kind: :stockinette, edge: 0, is_circular: each(false, true) }
+  check_plain_rows([row_with_ends([], []), ending, starting], Plan { ..plan, drawn_anyway: [1] })
+
+  // Going back puts round 4's end before round 1, or else round 2 above round 4.
+  first = each(starting, row_with_ends([], []))
+  check_repeats_of([first, ending, row_with_ends(left, right)], Plan { ..plan, drawn_anyway: [2] })
+}
+
 // From any row, and from one too many, the setting has to add its line to the page and change
 // nothing else, or bring the model's refusal.
 fn check_repeats(text: Str, piece: Piece) {

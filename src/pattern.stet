@@ -2,7 +2,7 @@
 import ./chart { Chart, Line, RepeatFrom, RowNumber, Side }
 import ./counts { Count }
 import ./plain { PlainError }
-import ./reading { NoWrongSide, WorkedRow }
+import ./reading { NoWrongSide, WorkedRow, without_markers }
 import ./row_repeat { RepeatError }
 import ./stitches { Stitch, Times }
 
@@ -138,7 +138,7 @@ pub spec fn obstacle_above(
   if not is_below_plain(drawn, index, charted) { return none }
 
   runs_on = method == :circular and index > 0 and drawn[index - 1].number + 1 == drawn[index].number
-  lead = if runs_on { drawn[index - 1].worked.in_full(1).last() } else { none }
+  lead = if runs_on { without_markers(drawn[index - 1].worked.in_full(1)).last() } else { none }
   plain.obstacle(drawn[index].worked, lead, setting.edge)
 }
 

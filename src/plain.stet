@@ -4,7 +4,7 @@ part plain_proofs
 import ./chart { PlainRows, Side, Style }
 import ./counts
 import ./lemmas
-import ./reading { WorkedRow }
+import ./reading { WorkedRow, without_markers }
 import ./stitches { Face, Standard, Stitch, Times }
 
 // Why a plain row can't be written.
@@ -14,16 +14,29 @@ pub table PlainError | problem: Str {
   edge_in_frame      | "has its garter edge in the frame"
 }
 
-// One of these stitches is a yo that's worked straight after another.
-pub spec fn is_doubled(lead: Stitch?, worked: [Stitch]) -> Bool {
+// A yo, or a stitch with a name of its own that uses no stitches and makes some.
+spec fn counts_as_yo(stitch: Stitch) -> Bool {
+  stitch.name == "yo"
+    or stitch.uses == 0
+      and stitch.makes > 0
+      and every standard: Standard { not standard.written.equals_no_case_ascii(stitch.name) }
+}
+
+// One of these stitches is a yo that makes two or more, or that's worked straight after another.
+spec fn has_two_loops(lead: Stitch?, worked: [Stitch]) -> Bool {
   any at, stitch in worked {
-    stitch.name == "yo"
-      and if at == 0 {
-        lead is some(first) and first.name == "yo"
-      } else {
-        worked[at - 1].name == "yo"
-      }
+    counts_as_yo(stitch)
+      and (stitch.makes >= 2
+        or if at == 0 {
+          lead is some(first) and counts_as_yo(first)
+        } else {
+          counts_as_yo(worked[at - 1])
+        })
   }
+}
+
+pub spec fn is_doubled(lead: Stitch?, worked: [Stitch]) -> Bool {
+  has_two_loops(lead, without_markers(worked))
 }
 
 spec fn left_by(worked: [Stitch]) -> Int { worked.sum(stitch => Int(stitch.makes)) }

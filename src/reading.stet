@@ -12,8 +12,13 @@ pub spec fn WorkedRow.in_full(self, repeats: Times) -> [Stitch] {
   @before + @repeat.repeat(repeats) + @after
 }
 
+// A stitch that uses and makes nothing, like a marker, doesn't part the two on either side of it.
+pub spec fn without_markers(worked: [Stitch]) -> [Stitch] {
+  worked.filter(stitch => stitch.uses > 0 or stitch.makes > 0)
+}
+
 pub fn WorkedRow.last_stitch(self) -> Stitch? {
-  claim every repeats: Times { result == @in_full(repeats).last() }
+  claim every repeats: Times { result == without_markers(@in_full(repeats)).last() }
 
   @after.last() else @repeat.last() else @before.last()
 }

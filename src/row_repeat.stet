@@ -3,7 +3,7 @@ import ./chart { Chart, ChartRow, RowNumber }
 import ./counts { Count }
 import ./pattern { Method, PatternRow, side_of }
 import ./plain
-import ./reading { WorkedRow }
+import ./reading { WorkedRow, without_markers }
 import ./stitches { Times }
 
 // Why the rows can't be repeated.
@@ -31,7 +31,7 @@ spec fn works_into_double_yo(
   row: PatternRow,
   method: Method,
 ) -> Bool {
-  lead = if method == :circular { earlier.worked.in_full(1).last() } else { none }
+  lead = if method == :circular { without_markers(earlier.worked.in_full(1)).last() } else { none }
   row.is_plain and any repeats: Times { plain.is_doubled(lead, below.worked.in_full(repeats)) }
 }
 
