@@ -60,10 +60,9 @@
 - A plain row is made of the standard k and p, even if the legend has neither, or gives them another
   wrong side.
 - A row with a number in both margins has the same one in each, even where two numbers would do.
-- Only a stitch that's worked as `yo` can be half of a double yo. One with a name of its own can't,
-  even if it makes two stitches. A yo at each end of one round isn't a double yo.
+- A yo at each end of one round isn't a double yo.
 - A yo that ends one round and a yo that starts the next are a double yo. In flat work the turn comes
-  between them, so they aren't.
+  between them, so they aren't. A stitch that's a double yo by itself only matters to the row above it.
 - A garter edge in the frame is refused even with `plain rows: garter`, where it would change nothing.
 - The N of `repeat from:` is digits alone, and has no limit. Zeros before it are dropped.
 - A plain row is worked as it's written every time, even `as set` when it's row N and follows the last.

@@ -138,21 +138,27 @@ pub fn has_double_yo(row: WorkedRow, lead: Stitch?) -> Bool {
 
   // A second repeat puts the start of the frame after its end, and a third adds nothing new.
   proof two_repeats_cover_all(row, lead)
-  worked = row.before + row.repeat.repeat(2) + row.after
+  var worked = row.before + row.repeat.repeat(2) + row.after
+  worked.retain(stitch => not stitch.is_marker())
 
   var is_after_yo = lead is some(stitch) and is_yo(stitch)
   for at, stitch in worked {
-    invariant not is_doubled(lead, worked[..at])
+    invariant not has_two_loops(lead, worked[..at])
     invariant is_after_yo == ends_in_yo(lead, worked[..at])
 
-    if is_yo(stitch) and is_after_yo { return true }
+    if is_yo(stitch) and (is_after_yo or stitch.makes >= 2) { return true }
     is_after_yo = is_yo(stitch)
   }
 
   false
 }
 
-fn is_yo(stitch: Stitch) -> Bool { stitch.name == Standard.yo.written }
+fn is_yo(stitch: Stitch) -> Bool {
+  claim result == counts_as_yo(stitch)
+
+  stitch.name == Standard.yo.written
+    or stitch.uses == 0 and stitch.makes > 0 and stitches.find_standard(stitch.name) is none
+}
 
 fn work_above(below: WorkedRow, setting: PlainRows, side: Side) -> WorkedRow {
   proved require left_by(below.repeat) == 0

@@ -3,9 +3,9 @@ part of plain
 
 spec fn ends_in_yo(lead: Stitch?, worked: [Stitch]) -> Bool {
   if worked.size > 0 {
-    worked[worked.size - 1].name == "yo"
+    counts_as_yo(worked[worked.size - 1])
   } else {
-    lead is some(stitch) and stitch.name == "yo"
+    lead is some(stitch) and counts_as_yo(stitch)
   }
 }
 
@@ -19,18 +19,28 @@ proof fn two_repeats_cover_all(row: WorkedRow, lead: Stitch?) {
   claim every repeats: Times {
     if is_doubled(lead, row.in_full(repeats)) { is_doubled(lead, row.in_full(2)) }
   } by {
-    doubled_in_parts(row, lead, repeats)
-    doubled_in_parts(row, lead, 2)
+    reading.drops_markers_in_parts(row, repeats)
+    reading.drops_markers_in_parts(row, 2)
+    (before, repeat, after) =
+      (without_markers(row.before), without_markers(row.repeat), without_markers(row.after))
+    doubled_in_parts(before, repeat, after, lead, repeats)
+    doubled_in_parts(before, repeat, after, lead, 2)
   }
 }
 
 // A double yo ends in one of the row's three parts, or where one repeat meets the next.
-proof fn doubled_in_parts(row: WorkedRow, lead: Stitch?, repeats: Times) {
-  claim is_doubled(lead, row.in_full(repeats))
-    == (is_doubled(lead, row.before)
-      or is_doubled(last_of(lead, row.before), row.repeat)
-      or repeats > 1 and is_doubled(last_of(last_of(lead, row.before), row.repeat), row.repeat)
-      or is_doubled(last_of(last_of(lead, row.before), row.repeat), row.after))
+proof fn doubled_in_parts(
+  before: [Stitch],
+  repeat: [Stitch],
+  after: [Stitch],
+  lead: Stitch?,
+  repeats: Times,
+) {
+  claim has_two_loops(lead, before + repeat.repeat(repeats) + after)
+    == (has_two_loops(lead, before)
+      or has_two_loops(last_of(lead, before), repeat)
+      or repeats > 1 and has_two_loops(last_of(last_of(lead, before), repeat), repeat)
+      or has_two_loops(last_of(last_of(lead, before), repeat), after))
 }
 
 proof fn has_a_face_for_each(worked: [Stitch]) {

@@ -17,10 +17,19 @@ pub spec fn without_markers(worked: [Stitch]) -> [Stitch] {
   worked.filter(stitch => stitch.uses > 0 or stitch.makes > 0)
 }
 
+// The last that isn't a marker.
 pub fn WorkedRow.last_stitch(self) -> Stitch? {
-  claim every repeats: Times { result == without_markers(@in_full(repeats)).last() }
+  claim every repeats: Times { result == without_markers(@in_full(repeats)).last() } by {
+    drops_markers_in_parts(self, repeats)
+  }
 
-  @after.last() else @repeat.last() else @before.last()
+  last_in(@after) else last_in(@repeat) else last_in(@before)
+}
+
+fn last_in(worked: [Stitch]) -> Stitch? {
+  claim result == without_markers(worked).last()
+
+  worked.last_where(stitch => not stitch.is_marker())
 }
 
 // Whether the two have the same stitches at every size, wherever their frames are.
@@ -152,6 +161,15 @@ proof fn reads_in_parts(row: DrawnRow) {
   } by {
     lemmas.filter_map_parts(row.left, row.frame, repeats, row.right, from_back)
   }
+}
+
+pub proof fn drops_markers_in_parts(row: WorkedRow, repeats: Times) {
+  claim without_markers(row.in_full(repeats))
+    == without_markers(row.before)
+      + without_markers(row.repeat).repeat(repeats)
+      + without_markers(row.after)
+
+  lemmas.filter_repeats(row.repeat, repeats, stitch => stitch.uses > 0 or stitch.makes > 0)
 }
 
 proof fn two_sizes_settle(a: WorkedRow, b: WorkedRow) {
