@@ -975,6 +975,16 @@ test "a mistake in a chart is shown with its line" with scenarios {
   })
 }
 
+test "the dot after a row number isn't knitted" with scenarios {
+  with_tool(() => {
+    expect run_command("", input: "legend:\n. = k\n- = p\nchart:\n2. ..--\n1. ..--\n")
+      == refused("""
+        stdin:6: can't tell if the `.` after 1 is a square: take it out, or put a space before it
+          1. ..--
+        """)
+  })
+}
+
 // What the user is told about a chart with this legend and these rows.
 fn complaint(entries: Str, rows: Str) -> Text {
   text = "first row: right side\nlegend:\n{entries}\nchart:\n{rows}"
