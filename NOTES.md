@@ -59,6 +59,9 @@
   settings can be read.
 - A plain row is made of the standard k and p, even if the legend has neither, or gives them another
   wrong side.
+- A mark after a row's number is reported after a wrong number in either margin, and before the line's
+  other mistakes, such as a digit among its squares. The message drops any zeros before the number.
+- A number in the right margin counts as more of the row, so `1. 1` is refused, though `1.` isn't.
 - A row with a number in both margins has the same one in each, even where two numbers would do.
 - A yo at each end of one round isn't a double yo.
 - A yo that ends one round and a yo that starts the next are a double yo. In flat work the turn comes

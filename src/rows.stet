@@ -12,6 +12,7 @@ pub type RowError =
   | bad_frame
   | no_stitches
   | misnumbered(written: Text, expected: Int)
+  | mark_after_number(mark: Text, number: Int)
 
 pub fn RowError.message(self) -> Text {
   match self {
@@ -23,6 +24,8 @@ pub fn RowError.message(self) -> Text {
     :misnumbered(written, expected) =>
       "this is row {expected}, but it's numbered {written}: draw every row, with row 1 at the "
         + "bottom, unless `plain rows:` leaves it out"
+    :mark_after_number(mark, number) =>
+      "can't tell if the `{mark}` after {number} is a square: take it out, or put a space before it"
   }
 }
 
@@ -138,13 +141,19 @@ fn split_margins(line: Str) -> (Str, Str, Str) {
   (left_margin, squares, right_margin)
 }
 
-// The only digits in a line are the row's own number, in its margins.
+// The only digits in a line are the row's own number, in its margins. One on the left can't have
+// a mark that may be its punctuation, as in `1. ..--`.
 fn check_numbers(line: Str, number: Int) {
   (left_margin, squares, right_margin) = split_margins(line)
   for margin in [left_margin, right_margin] {
     if not margin.is_empty() and margin.parse_digits(10) != number {
       fail RowError.misnumbered(margin, number)
     }
+  }
+
+  (mark, rest) = unicode.split_prefix_where(squares, c => not c.is_space())
+  if not left_margin.is_empty() and mark is "." | ":" | ")" | "-" and not rest.is_empty() {
+    fail RowError.mark_after_number(mark, number)
   }
 
   if squares.bytes.first_where(byte => byte.is_digit()) is some(digit) {
