@@ -56,7 +56,7 @@ test "headings may be indented or capitalized, and tabs are spaces" {
 
 test "a chart needs both headings, and a row" {
   expect parse("") fails :missing_heading("legend:")
-  expect parse("chart:\n.\nlegend:\n. = k") fails :missing_heading("chart:")
+  expect parse("legend:\n. = k") fails :missing_heading("chart:")
   expect parse("legend:\n. = k\nchart:\n\n") fails :no_rows
 }
 

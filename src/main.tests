@@ -985,6 +985,13 @@ test "the dot after a row number isn't knitted" with scenarios {
   })
 }
 
+test "a legend below the chart is to be put first" with scenarios {
+  with_tool(() => {
+    expect run_command("", input: "chart:\n....\nlegend:\n. = k\n")
+      == refused("stdin:1: `chart:` is above `legend:`: put the legend first\n  chart:")
+  })
+}
+
 // What the user is told about a chart with this legend and these rows.
 fn complaint(entries: Str, rows: Str) -> Text {
   text = "first row: right side\nlegend:\n{entries}\nchart:\n{rows}"
