@@ -97,6 +97,11 @@ pub fn parse(text: Str) -> Chart {
       and every i, row in result.rows { row.source == lines[lines.size - 1 - i] }
   }
 
+  // A heading is only said to be missing if no line has it.
+  claim if fails ChartError.missing_heading(heading) {
+    filled_lines(text) returns lines and every line in lines { not is_heading(line, heading) }
+  }
+
   lines = filled_lines(text)
   (setting_lines, rest) = split_at_heading(lines, "legend:")
   (legend_lines, row_lines) = split_at_heading(rest, "chart:")

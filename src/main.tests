@@ -992,6 +992,25 @@ test "a legend below the chart is to be put first" with scenarios {
   })
 }
 
+test "a refusal says what's true of the headings, whatever their order" {
+  kinds = ["legend:", "chart:", " Chart: ", ". = k", ""]
+  lines = [each(kinds), each(kinds), each(kinds), each(kinds)]
+  message = (chart.parse(lines.join("\n")).title else "") catch e { reports.chart_error("f", e) }
+
+  legend_at = lines.find("legend:")
+  charts_at = [0, 1, 2, 3].filter(at => lines[at] is "chart:" | " Chart: ")
+  expect message.starts_with("f: there's no `legend:` line") == (legend_at is none)
+  expect message.starts_with("f: there's no `chart:` line")
+    == (legend_at is not none and charts_at.is_empty())
+
+  if legend_at is some(top) and charts_at.first() is some(first) and charts_at.all(at => at < top) {
+    expect message
+      == "f:{first + 1}: `chart:` is above `legend:`: put the legend first\n  {lines[first]}"
+  } else {
+    expect not message.contains("is above")
+  }
+}
+
 // What the user is told about a chart with this legend and these rows.
 fn complaint(entries: Str, rows: Str) -> Text {
   text = "first row: right side\nlegend:\n{entries}\nchart:\n{rows}"
