@@ -47,6 +47,8 @@
 - `no stitch` takes no counts or wrong side, and can't be another stitch's wrong side.
 - A line that isn't blank is refused if it has a control character other than a tab, or a mark that
   changes the direction of text, since it might be printed.
+- If `chart:` is only above `legend:`, that's reported before any mistake but a control character. If
+  there's another below, the one above is a wrong setting.
 - Only the first mistake in a chart's text, or stitch with no wrong side, is reported. If there's
   none, every mismatch is. After those comes a row 1 that uses no stitches, then the lowest plain row
   that can't be written, then rows that can't be repeated, and then the size. But `--width 0` or

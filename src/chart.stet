@@ -59,6 +59,7 @@ pub type ChartError = missing_heading(Text) | no_rows | in_line(Line, LineError)
 
 pub type LineError =
   | control_character
+  | chart_above_legend
   | bad_setting
   | lone_edge
   | in_legend(LegendError)
@@ -67,6 +68,7 @@ pub type LineError =
 pub fn LineError.message(self) -> Text {
   match self {
     :control_character => "this line has a control character"
+    :chart_above_legend => "`chart:` is above `legend:`: put the legend first"
     :bad_setting => "only comments, one `title: TEXT`, one `first row: right side` or "
       + "`first row: wrong side`, one `plain rows: stockinette`, `plain rows: garter` or "
       + "`plain rows: as set`, one `garter edge: N` with N from 1 to {u16.max_value()}, and one "
@@ -104,7 +106,11 @@ pub fn parse(text: Str) -> Chart {
 
   lines = filled_lines(text)
   (setting_lines, rest) = split_at_heading(lines, "legend:")
-  (legend_lines, row_lines) = split_at_heading(rest, "chart:")
+  (legend_lines, row_lines) = split_at_heading(rest, "chart:") catch e {
+    misplaced = setting_lines.first_where(line => is_heading(line, "chart:")) else fail e
+    fail ChartError.in_line(misplaced, :chart_above_legend)
+  }
+
   if row_lines.is_empty() { fail ChartError.no_rows }
 
   settings = read_settings(setting_lines)
