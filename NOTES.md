@@ -1,10 +1,8 @@
 # Notes
 
 ## Open questions
-- Should a repeat that can't be knitted be refused? The ticket for `repeat from:` only refuses a row
-  that isn't there. But going back to row N can break rules 1, 2 and 11, so those charts are refused
-  too, as the last lines below say. That includes a shawl that grows by whole repeats of its frame:
-  its rows could be worked again "to end", but not at any size that's given.
+- Is a number in the right margin "more of the row" after `1.`? It's taken to be, so the one-stitch row
+  `1. 1` is refused for its mark, though `1.` alone is read as one square.
 
 ## Rules that must always hold
 1. I never run out of stitches in a row, or have any left over. If the chart would make me, I'm shown
@@ -18,7 +16,8 @@
 7. If a stitch follows a bind-off in any row that I'm to work, or a round has a bind-off and leaves
    stitches, the page tells me how to count it.
 8. I'm never told to cast on no stitches.
-9. The page for a chart with plain rows is, word for word, the one I'd get by drawing them all myself.
+9. The page for a chart with plain rows is, word for word, the one I'd get by drawing them all myself
+   with the standard k and p, whatever wrong side my legend gives them.
 10. A plain row never changes the stitch count, and every drawn row keeps its number.
 11. No plain row has me work into a double yo.
 12. The closing line, "Rep rows 3-10 for pattern", names only rows that are on the page.
@@ -59,11 +58,9 @@
 - A row ends with its stitch count only if it changes the count.
 - `garter edge:` may come before or after `plain rows:`. That it's alone is only reported if the other
   settings can be read.
-- A plain row is made of the standard k and p, even if the legend has neither, or gives them another
-  wrong side.
+- A plain row is made of k and p even if the legend has neither.
 - A mark after a row's number is reported after a wrong number in either margin, and before the line's
   other mistakes, such as a digit among its squares. The message drops any zeros before the number.
-- A number in the right margin counts as more of the row, so `1. 1` is refused, though `1.` isn't.
 - A row with a number in both margins has the same one in each, even where two numbers would do.
 - A yo at each end of one round isn't a double yo.
 - A yo that ends one round and a yo that starts the next are a double yo. In flat work the turn comes
@@ -73,7 +70,8 @@
 - A plain row is worked as it's written every time, even `as set` when it's row N and follows the last.
 - A repeat is refused at every size, for the first of these reasons that applies:
   - The page has no row N.
-  - Row N doesn't use what the last row leaves, in the frame and outside it (rule 1).
+  - Row N doesn't use what the last row leaves, in the frame and outside it (rule 1). That holds
+    even for a shawl that grows by whole repeats of its frame.
   - The work is flat, an odd number of rows is repeated, and one of them would be worked differently
     from the other side, at some size (rule 2). A rib that's the same from both sides is accepted.
   - Going back to row N has a plain row work into a double yo (rule 11).
