@@ -31,12 +31,14 @@ printf 'Cast on 1000000 sts.\nRow 1 (RS): [p2, k2] 250000 times.\n' | diff - out
 grep -qxF 'Row 1 (RS): k1, [p1, k1] 1000000000000 times, p1.' out
 test "$(tail -n 1 out)" = 'Row 100000 (WS): rep row 1.'
 
-# Only the last of many rows binds off, and only the next repeat puts a stitch after it.
-{ printf 'legend:\n. = k\nb = BO\nchart:\n|b.|\n'; copies 99999 '|..|\n'; } > edged
-"$PROGRAM" edged --circular --repeats 1000000000000 > out
+# Only the last of many rows binds off, and only the next repeat or round puts a stitch after it.
+{ printf 'legend:\n. = k\nb = BO\nchart:\n|b.|\n'; copies 100000 '|..|\n'; } > edged
+"$PROGRAM" edged --repeats 1000000000000 > out
 head -n 1 out | grep -q '^Note: BO counts only '
-"$PROGRAM" edged --circular --repeats 1 > out
+"$PROGRAM" edged --repeats 1 > out
 test "$(head -n 1 out)" = 'Cast on 2 sts.'
+"$PROGRAM" edged --circular --repeats 1 > out
+head -n 1 out | grep -q '^Note: BO counts only '
 
 # Many plain rows, at a width that couldn't be copied out.
 { printf "plain rows: as set\ngarter edge: 1\n$heading"; copies 100000 '-|.-|-\n'; } > short
@@ -62,3 +64,19 @@ test "$(tail -n 1 out)" = 'Rep rows 2-200000 for pattern.'
 { printf 'repeat from: 1\n'; cat wide; } > repeated
 "$PROGRAM" repeated > out
 test "$(tail -n 1 out)" = 'Rep row 1 for pattern.'
+
+# A million markers, across the end of a round, don't part two yarn overs. One stitch does.
+marked() {
+  printf 'plain rows: garter\nlegend:\n. = k\nb = cast off\nW = yfwd, uses 0, makes 1\n'
+  printf 'm = pm, uses 0, makes 0\nchart:\n..W%s' "$1"
+  copies 500000 m
+  printf '\n2 '
+  copies 500000 m
+  printf 'W%s\n%s\n' "$2" "$3"
+}
+marked '' .b .. > joined
+if "$PROGRAM" joined --circular 2> err; then exit 1; fi
+head -n 1 err | grep -q 'round 4 has to work into a double yo'
+marked . ..b ... > parted
+"$PROGRAM" parted --circular > out
+test "$(tail -n 1 out)" = 'Rnd 4: p4.'
