@@ -101,12 +101,10 @@ proof fn two_repeats_decide(row: WorkedRow, repeats: Times) {
   claim if goes_on(row.in_full(repeats)) { goes_on(row.in_full(2)) }
 
   goes_on_when_repeated(row.repeat, repeats)
-  goes_on_when_joined(row.before, row.repeat.repeat(repeats))
   goes_on_when_joined(row.before + row.repeat.repeat(repeats), row.after)
 
   // Two repeats have the same parts, and the same pairs of them.
   goes_on_when_repeated(row.repeat, 2)
-  goes_on_when_joined(row.before + row.repeat.repeat(2), row.after)
 }
 
 proof fn goes_on_when_joined(first: [Stitch], second: [Stitch]) {

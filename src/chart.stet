@@ -124,6 +124,7 @@ pub fn parse(text: Str) -> Chart {
 
   var chart_rows = List<ChartRow>()
   for line in reverse row_lines {
+    // Only a plain row's number has been skipped so far.
     invariant is_numbered_upward(chart_rows, plain, first_side)
 
     next = (chart_rows.last()?.number else 0) + 1

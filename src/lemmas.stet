@@ -59,14 +59,6 @@ pub proof fn reversed_repeats<T: Exact>(items: [T], times: Int) {
   }
 }
 
-pub proof fn filter_repeats<T: Exact>(items: [T], times: Int, f: fn(T) -> Bool) {
-  require times >= 0
-  decreases times
-  claim identical(items.repeat(times).filter(f), items.filter(f).repeat(times))
-
-  if times > 0 { filter_repeats(items, times - 1, f) }
-}
-
 proof fn filter_map_repeats<T: Exact, U: Exact>(items: [T], times: Int, f: fn(T) -> U?) {
   require times >= 0
   decreases times

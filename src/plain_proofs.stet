@@ -20,7 +20,6 @@ proof fn two_repeats_cover_all(row: WorkedRow, lead: Stitch?) {
     if is_doubled(lead, row.in_full(repeats)) { is_doubled(lead, row.in_full(2)) }
   } by {
     reading.drops_markers_in_parts(row, repeats)
-    reading.drops_markers_in_parts(row, 2)
     (before, repeat, after) =
       (without_markers(row.before), without_markers(row.repeat), without_markers(row.after))
     doubled_in_parts(before, repeat, after, lead, repeats)

@@ -168,8 +168,6 @@ pub proof fn drops_markers_in_parts(row: WorkedRow, repeats: Times) {
     == without_markers(row.before)
       + without_markers(row.repeat).repeat(repeats)
       + without_markers(row.after)
-
-  lemmas.filter_repeats(row.repeat, repeats, stitch => stitch.uses > 0 or stitch.makes > 0)
 }
 
 proof fn two_sizes_settle(a: WorkedRow, b: WorkedRow) {
