@@ -139,6 +139,20 @@ test "a long row refers to the first one that's the same" with scenarios {
   })
 }
 
+test "a flat row refers to an earlier one too" with scenarios {
+  with_tool(() => {
+    rows = ".|....|.\n.|O/..|.\n".repeat(2)
+    expect run_command("", input: "legend:\n. = k\nO = yo\n/ = k2tog\nchart:\n{rows}")
+      == printed("""
+        Cast on a multiple of 4 sts plus 2 (6, 10, 14, ...).
+        Row 1 (RS): k1, *k2, k2tog, yo; rep from * to last st, k1.
+        Row 2 (WS): p to end.
+        Row 3 (RS): rep row 1.
+        Row 4 (WS): p to end.
+        """)
+  })
+}
+
 // How the second of two equal rounds is written, if each is one stitch with a name of this size.
 fn second_round(name_size: Size) -> Text {
   text = "legend:\nB = {"B".repeat(name_size)}, uses 1, makes 1\nchart:\nB\nB"
@@ -153,6 +167,18 @@ test "only a row of more than 30 bytes refers to another" {
 test "two repeats are worked twice" with scenarios {
   with_tool(() => {
     expect run_command("lace -r 2").stdout.contains("Row 3 (RS): p1, [p2, 2/2 RC] twice, p1.\n")
+  })
+}
+
+test "a counted repeat that holds brackets has a star, on the wrong side too" with scenarios {
+  with_tool(() => {
+    bobbles = "first row: wrong side\n"
+      + "legend:\n. = k\nO = yo\n/ = k2tog\nQ = k tbl\nB = MB, uses 1, makes 1, wrong side MBP\n"
+      + "chart:\nQ | ///O.O.O.B | Q\n"
+    expect run_command("--width 32", input: bobbles) == printed("""
+      Cast on 32 sts.
+      Row 1 (WS): p1 tbl, *(p2tog) 3 times, [yo, p1] 3 times, MBP; rep from * 2 more times, p1 tbl.
+      """)
   })
 }
 
@@ -427,6 +453,16 @@ test "a double yo is refused by any name, and with a marker in it" with scenario
   })
 }
 
+test "markers don't part the last round's yo from the one that starts the repeat" with scenarios {
+  with_tool(() => {
+    expect run_command("--circular", input: "repeat from: 1\n{yarn_key}mO./ 4\n... 3\n/.Wm 1\n")
+      == refused("""
+        stdin:1: can't repeat from round 1: round 2 has to work into a double yo: draw it, with its number
+          repeat from: 1
+        """)
+  })
+}
+
 test "one yarn over isn't double, and a cast-on isn't one at all" with scenarios {
   with_tool(() => {
     expect run_command("", input: "{yarn_key}.W/m.cc.\n") == printed("""
@@ -513,6 +549,21 @@ test "rounds are repeated, from a plain one or just the last" with scenarios {
   })
 }
 
+test "one flat row is repeated only if it's the same from both sides" with scenarios {
+  with_tool(() => {
+    heading = "repeat from: 1\nlegend:\n. = k\n- = p\nchart:\n"
+    expect run_command("", input: "{heading}|..--|\n") == printed("""
+      Cast on a multiple of 4 sts (4, 8, 12, ...).
+      Row 1 (RS): *p2, k2; rep from * to end.
+      Rep row 1 for pattern.
+      """)
+    expect run_command("", input: "{heading}.-.-.\n") == refused("""
+      stdin:1: can't repeat from row 1: it would be worked from the other side after row 1, so the fabric wouldn't look like the chart: repeat an even number of rows
+        repeat from: 1
+      """)
+  })
+}
+
 test "a row to repeat from has to be on the page, whatever the size" with scenarios {
   with_tool(() => {
     garter = "plain rows: garter\nrepeat from: 5\nlegend:\n. = k\nchart:\n.... 3\n.... 1\n"
@@ -570,6 +621,9 @@ test "a size that the chart can't make is refused" with scenarios {
       == refused("{takes}, so it can't be 30 wide: the nearest widths are 26 and 32")
     expect run_command("lace -w 2")
       == refused("{takes}, so it can't be 2 wide: the smallest width is 8")
+    expect run_command("--width 21", input: "legend:\n. = k\n- = p\nchart:\n..|--..|\n") == refused(
+      "stdin: the chart takes a multiple of 4 sts plus 2, so it can't be 21 wide: the nearest widths are 18 and 22"
+    )
     expect run_command("-w 14", input: lace.replace("|", ""))
       == refused("stdin: the chart has no frame to repeat, so it's always 8 sts wide")
     expect run_command("-w 1", input: "legend:\n. = k\nO = yo\nchart:\n.|O|") == refused(
@@ -952,6 +1006,11 @@ test "a mistake in a chart is shown with its line" with scenarios {
       stdin:13: the frame cuts through `<<>>`: move this row's `|` beside it
             - < | < > > - - | -  3
       """)
+    expect run_command("", input: "legend:\n. = k\n<<>> = 2/2 RC\nchart:\n. <|<>> .|\n")
+      == refused("""
+        stdin:5: the frame cuts through `<<>>`: move this row's `|` beside it
+          . <|<>> .|
+        """)
     expect run_command("", input: "first row: wrong side\n{lace}") == refused("""
       stdin:14: row 3 is worked from the wrong side, but `<<>>` (2/2 RC) has no wrong-side form: add `, wrong side NAME` to it in the legend
             - | < < > > - - | -  3
@@ -982,6 +1041,17 @@ test "the dot after a row number isn't knitted" with scenarios {
         stdin:6: can't tell if the `.` after 1 is a square: take it out, or put a space before it
           1. ..--
         """)
+  })
+}
+
+test "a number in the right margin is more of the row, after a mark" with scenarios {
+  with_tool(() => {
+    heading = "legend:\n. = k\n- = p\nchart:\n"
+    expect run_command("", input: "{heading}1. 1\n") == refused("""
+      stdin:5: can't tell if the `.` after 1 is a square: take it out, or put a space before it
+        1. 1
+      """)
+    expect run_command("", input: "{heading}1.\n") == printed("Cast on 1 st.\nRow 1 (RS): k1.")
   })
 }
 
