@@ -4,7 +4,8 @@
 import cli
 import io
 import ./chart { ChartError }
-import ./pattern { Method, PatternError }
+import ./pattern { PatternError }
+import ./pattern_rows { Method }
 import ./reports
 import ./sizes { Request, SizeError, Width }
 import ./stitches { Times }

@@ -1,24 +1,11 @@
 // A chart that has been followed from row to row, and so can be knitted.
-import ./chart { Chart, Line, RepeatFrom, RowNumber, Side }
+import ./chart { Chart, Line, RepeatFrom, RowNumber }
 import ./counts { Count }
+import ./pattern_rows { Method, PatternRow, Unworkable, is_reading_of, side_of }
 import ./plain { PlainError }
-import ./reading { NoWrongSide, WorkedRow, without_markers }
+import ./reading { without_markers }
 import ./row_repeat { RepeatError }
 import ./stitches { Stitch, Times }
-
-pub table Method | row: Str | short_row: Str {
-  flat           | "row"    | "Row"
-  circular       | "round"  | "Rnd"
-}
-
-// The source of a plain row is the line of the row below it.
-pub data PatternRow {
-  number: RowNumber,
-  side: Side,
-  worked: WorkedRow,
-  source: Line,
-  is_plain: Bool = false,
-}
 
 pub type Pattern {
   pub readonly method: Method,
@@ -49,43 +36,11 @@ pub data Mismatch {
 }
 
 pub type PatternError =
-  | irreversible(number: Int, source: Line, NoWrongSide)
+  | no_wrong_side(Unworkable)
   | mismatches(List<Mismatch>)
   | nothing_to_cast_on(source: Line)  // Row 1 uses no stitches.
   | unwritable(number: Int, below: Line, PlainError)
   | unrepeatable(RepeatFrom, last: Int, RepeatError)
-
-// The side that faces the knitter in a row.
-pub fn side_of(number: RowNumber, method: Method, first_side: Side) -> Side {
-  if method == :circular { return :right }
-  if (number % 2 == 1) == (first_side == :right) { :right } else { :wrong }
-}
-
-pub proof fn only_flat_work_is_turned(number: RowNumber, next: RowNumber, first_side: Side) {
-  require next == number + 1
-  claim side_of(1, :flat, first_side) == first_side
-  claim side_of(next, :flat, first_side) != side_of(number, :flat, first_side)
-  claim side_of(number, :circular, first_side) == :right
-}
-
-// `row` is the chart's row at `index`, read from the side that faces the knitter.
-pub spec fn is_reading_of(row: PatternRow, charted: Chart, index: Size, method: Method) -> Bool {
-  index < charted.rows.size
-    and not row.is_plain
-    and row.number == charted.rows[index].number
-    and row.source == charted.rows[index].source
-    and row.side == side_of(row.number, method, charted.first_side)
-    and reading.shows(row.worked, charted.rows[index].drawn, row.side)
-}
-
-// The chart's row at `index` is worked from the wrong side, and has a stitch that can't be.
-pub spec fn is_irreversible(charted: Chart, index: Int, method: Method) -> Bool {
-  if not 0 <= index < charted.rows.size { return false }
-
-  drawn = charted.rows[index].drawn
-  side_of(charted.rows[index].number, method, charted.first_side) == :wrong
-    and (drawn.left + drawn.frame + drawn.right).any(symbol => symbol.meaning is :stitch(_, none))
-}
 
 // The row doesn't fit the previous one. The mismatch has their numbers and lines, and its counts
 // are what they use and leave at every size.
@@ -221,12 +176,12 @@ pub fn follow(charted: Chart, method: Method) -> Pattern {
   }
 
   claim if succeeds {
-    read_rows(charted, method) returns readings
+    pattern_rows.read_drawn(charted, method) returns readings
       and is_filled_in(result.rows, readings, charted, method)
   }
 
   claim if fails PatternError.unwritable(number, line, reason) {
-    read_rows(charted, method) returns readings
+    pattern_rows.read_drawn(charted, method) returns readings
       and is_first_unwritable(number, line, reason, readings, charted, method)
   }
 
@@ -243,7 +198,7 @@ pub fn follow(charted: Chart, method: Method) -> Pattern {
   // A repeat is only refused once all the plain rows have been written.
   claim if fails PatternError.unrepeatable(given, last, reason) {
     charted.repeat_from == some(given)
-      and read_rows(charted, method) returns readings
+      and pattern_rows.read_drawn(charted, method) returns readings
       and all_fit(readings)
       and add_plain_rows(readings, charted, method) returns page_rows
       and is_filled_in(page_rows, readings, charted, method)
@@ -253,19 +208,19 @@ pub fn follow(charted: Chart, method: Method) -> Pattern {
 
   // `is_reading_of` would let a stitch with no wrong-side form be left out, like a placeholder.
   claim if succeeds {
-    every i in 0..charted.rows.size { not is_irreversible(charted, i, method) }
+    every i in 0..charted.rows.size { not pattern_rows.lacks_wrong_side(charted, i, method) }
   }
 
   // A chart whose rows can all be read is only refused if one of them doesn't fit, if row 1 uses
   // no stitches, or else if a plain row can't be written or the rows can't be repeated.
-  claim if read_rows(charted, method) returns readings {
+  claim if pattern_rows.read_drawn(charted, method) returns readings {
     (succeeds or fails PatternError.unwritable(_, _, _) or fails PatternError.unrepeatable(_, _, _))
       == (all_fit(readings) and counts.uses_at(readings[0].worked, 1) > 0)
   }
 
   // The chart's other faults are reported first, and no size would have given it a cast-on.
   claim if fails PatternError.nothing_to_cast_on(line) {
-    read_rows(charted, method) returns readings
+    pattern_rows.read_drawn(charted, method) returns readings
       and all_fit(readings)
       and line == charted.rows[0].source
       and every repeats: Times { counts.uses_at(readings[0].worked, repeats) == 0 }
@@ -273,17 +228,15 @@ pub fn follow(charted: Chart, method: Method) -> Pattern {
 
   claim if fails PatternError.mismatches(found) {
     not found.is_empty()
-      and read_rows(charted, method) returns readings
+      and pattern_rows.read_drawn(charted, method) returns readings
       and lists_mismatches(found, readings)
   }
 
-  claim if fails PatternError.irreversible(number, line, _) {
-    any i, row in charted.rows {
-      is_irreversible(charted, i, method) and number == row.number and line == row.source
-    }
+  claim if fails PatternError.no_wrong_side(refused) {
+    pattern_rows.is_unworkable(refused, charted, method)
   }
 
-  rows = read_rows(charted, method)
+  rows = pattern_rows.read_drawn(charted, method) catch e { fail PatternError.no_wrong_side(e) }
   mismatches = find_mismatches(rows)
   if not mismatches.is_empty() { fail PatternError.mismatches(mismatches) }
   if counts.uses(rows[0].worked).at(1) == 0 { fail PatternError.nothing_to_cast_on(rows[0].source) }
@@ -295,36 +248,6 @@ pub fn follow(charted: Chart, method: Method) -> Pattern {
   }
 
   Pattern { method, rows: filled, repeat_from: first }
-}
-
-fn read_rows(charted: Chart, method: Method) -> List<PatternRow> {
-  claim if succeeds { result.size == charted.rows.size }
-  claim if succeeds {
-    every i, row in result { is_reading_of(row, charted, i, method) }
-  }
-
-  // A row can always be read, unless it has a stitch with no wrong-side form on the wrong side.
-  claim if fails {
-    fails PatternError.irreversible(number, line, _) and any i, row in charted.rows {
-      is_irreversible(charted, i, method) and number == row.number and line == row.source
-    }
-  }
-
-  claim if succeeds {
-    every i in 0..charted.rows.size { not is_irreversible(charted, i, method) }
-  }
-
-  var rows = List<PatternRow>()
-  for row in charted.rows {
-    side = side_of(row.number, method, charted.first_side)
-    worked = reading.read_row(row.drawn, side) catch e {
-      fail PatternError.irreversible(row.number, row.source, e)
-    }
-
-    rows.push(PatternRow { number: row.number, side, worked, source: row.source })
-  }
-
-  rows
 }
 
 fn find_mismatches(rows: [PatternRow]) -> List<Mismatch> {

@@ -26,7 +26,11 @@ test "flat work is turned after each row, and circular work never is" {
 
 test "a cable can be in any round, but only in a right-side row" {
   expect pattern_of(["<>", "<>"], :circular) succeeds
-  expect pattern_of(["<>", "<>"]) fails :irreversible(2, Line { number: 8, .. }, _)
+  expect pattern_of(["<>", "<>"]) fails :no_wrong_side(Unworkable {
+    number: 2,
+    source: Line { number: 8, .. },
+    ..,
+  })
 }
 
 test "the count may change, and placeholders aren't counted" {

@@ -1,4 +1,5 @@
-import ./pattern { Method, PatternError }
+import ./pattern { PatternError }
+import ./pattern_rows { Method }
 import ./reports
 import ./writing
 

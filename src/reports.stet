@@ -1,7 +1,8 @@
 // Tells the user what's wrong with a chart, and shows where. `file` is the chart's name.
 import ./chart { ChartError, Line }
 import ./counts { Count }
-import ./pattern { Method, Mismatch, PatternError }
+import ./pattern { Mismatch, PatternError }
+import ./pattern_rows { Method, Unworkable }
 import ./plain { PlainError }
 import ./row_repeat { RepeatError }
 import ./sizes { SizeError }
@@ -23,9 +24,9 @@ pub fn chart_error(file: Str, error: ChartError) -> Text {
 
 pub fn pattern_error(file: Str, method: Method, error: PatternError) -> Text {
   match error {
-    :irreversible(number, line, stitch) => at_line(
+    :no_wrong_side(Unworkable { number, source, stitch }) => at_line(
       file,
-      line,
+      source,
       "row {number} is worked from the wrong side, but `{stitch.symbol}` ({stitch.name}) has no "
         + "wrong-side form: add `, wrong side NAME` to it in the legend",
     )

@@ -1,7 +1,7 @@
 // Checks that the knitter can go back from a page's last row to the one in `repeat from:`.
 import ./chart { Chart, ChartRow, RowNumber }
 import ./counts { Count }
-import ./pattern { Method, PatternRow, side_of }
+import ./pattern_rows { Method, PatternRow, side_of }
 import ./plain
 import ./reading { WorkedRow, without_markers }
 import ./stitches { Times }

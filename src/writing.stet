@@ -3,7 +3,8 @@ import ./bind_offs
 import ./counts { Count }
 import ./groups { Group, Run }
 import ./instructions
-import ./pattern { Method, Pattern, PatternRow }
+import ./pattern { Pattern }
+import ./pattern_rows { Method, PatternRow }
 import ./reading { WorkedRow }
 import ./sizes { Sizing }
 import ./stitches { Stitch }
