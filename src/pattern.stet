@@ -1,6 +1,7 @@
 // A chart that has been followed from row to row, and so can be knitted.
 import ./chart { Chart, Line, RepeatFrom, RowNumber }
-import ./counts { Count }
+import ./counts
+import ./mismatches { Mismatch, all_fit }
 import ./pattern_rows { Method, PatternRow, Unworkable, is_reading_of, side_of }
 import ./plain { PlainError }
 import ./reading { without_markers }
@@ -25,50 +26,12 @@ pub type Pattern {
     first <= @rows.size and counts.follows(@rows[@rows.size - 1].worked, @rows[first - 1].worked)
   }
 
-// Row `number` doesn't use the stitches that the one drawn below it leaves.
-pub data Mismatch {
-  number: Int,
-  previous_number: Int,
-  used: Count,
-  left: Count,
-  source: Line,
-  previous: Line,
-}
-
 pub type PatternError =
   | no_wrong_side(Unworkable)
   | mismatches(List<Mismatch>)
   | nothing_to_cast_on(source: Line)  // Row 1 uses no stitches.
   | unwritable(number: Int, below: Line, PlainError)
   | unrepeatable(RepeatFrom, last: Int, RepeatError)
-
-// The row doesn't fit the previous one. The mismatch has their numbers and lines, and its counts
-// are what they use and leave at every size.
-pub spec fn is_mismatch_of(mismatch: Mismatch, previous: PatternRow, row: PatternRow) -> Bool {
-  not counts.follows(previous.worked, row.worked)
-    and mismatch.number == row.number
-    and mismatch.previous_number == previous.number
-    and mismatch.source == row.source
-    and mismatch.previous == previous.source
-    and counts.is_use_of(mismatch.used, row.worked)
-    and counts.is_yield_of(mismatch.left, previous.worked)
-}
-
-// Every row that doesn't fit is listed once, from the bottom up, and no other row is.
-pub spec fn lists_mismatches(found: [Mismatch], rows: [PatternRow]) -> Bool {
-  (every mismatch in found {
-    any i in 1..rows.size { is_mismatch_of(mismatch, rows[i - 1], rows[i]) }
-  })
-    and (every i in 1..found.size { found[i - 1].number < found[i].number })
-    and every i in 1..rows.size {
-      counts.follows(rows[i - 1].worked, rows[i].worked)
-        or any mismatch in found { mismatch.number == rows[i].number }
-    }
-}
-
-pub spec fn all_fit(rows: [PatternRow]) -> Bool {
-  every i in 1..rows.size { counts.follows(rows[i - 1].worked, rows[i].worked) }
-}
 
 // The chart leaves out the row above the drawn one at `index`, and the page is to have it.
 pub spec fn is_below_plain(drawn: [PatternRow], index: Size, charted: Chart) -> Bool {
@@ -229,7 +192,7 @@ pub fn follow(charted: Chart, method: Method) -> Pattern {
   claim if fails PatternError.mismatches(found) {
     not found.is_empty()
       and pattern_rows.read_drawn(charted, method) returns readings
-      and lists_mismatches(found, readings)
+      and mismatches.are_all_listed(found, readings)
   }
 
   claim if fails PatternError.no_wrong_side(refused) {
@@ -237,8 +200,8 @@ pub fn follow(charted: Chart, method: Method) -> Pattern {
   }
 
   rows = pattern_rows.read_drawn(charted, method) catch e { fail PatternError.no_wrong_side(e) }
-  mismatches = find_mismatches(rows)
-  if not mismatches.is_empty() { fail PatternError.mismatches(mismatches) }
+  misfits = mismatches.find(rows)
+  if not misfits.is_empty() { fail PatternError.mismatches(misfits) }
   if counts.uses(rows[0].worked).at(1) == 0 { fail PatternError.nothing_to_cast_on(rows[0].source) }
 
   filled = add_plain_rows(rows, charted, method)
@@ -248,36 +211,6 @@ pub fn follow(charted: Chart, method: Method) -> Pattern {
   }
 
   Pattern { method, rows: filled, repeat_from: first }
-}
-
-fn find_mismatches(rows: [PatternRow]) -> List<Mismatch> {
-  proved require every i in 1..rows.size { rows[i - 1].number < rows[i].number }
-  claim lists_mismatches(result, rows)
-
-  var mismatches = List<Mismatch>()
-  for index in 1..rows.size {
-    // Each row so far fits, or has been listed.
-    invariant every i in 1..index {
-      counts.follows(rows[i - 1].worked, rows[i].worked)
-        or any mismatch in mismatches { mismatch.number == rows[i].number }
-    }
-
-    invariant every mismatch in mismatches { mismatch.number <= rows[index - 1].number }
-
-    previous = rows[index - 1]
-    row = rows[index]
-    if counts.can_follow(previous.worked, row.worked) { continue }
-    mismatches.push(Mismatch {
-      number: row.number,
-      previous_number: previous.number,
-      used: counts.uses(row.worked),
-      left: counts.makes(previous.worked),
-      source: row.source,
-      previous: previous.source,
-    })
-  }
-
-  mismatches
 }
 
 fn add_plain_rows(

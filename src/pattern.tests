@@ -1,3 +1,5 @@
+import ./counts { Count }
+
 const key = "legend:\n. = k\nO = yo\n/ = k2tog\nx = no stitch\n<> = 1/1 RC\nchart:\n"
 
 // The rows are listed from row 1 up.

@@ -1,7 +1,8 @@
 // Tells the user what's wrong with a chart, and shows where. `file` is the chart's name.
 import ./chart { ChartError, Line }
 import ./counts { Count }
-import ./pattern { Mismatch, PatternError }
+import ./mismatches { Mismatch }
+import ./pattern { PatternError }
 import ./pattern_rows { Method, Unworkable }
 import ./plain { PlainError }
 import ./row_repeat { RepeatError }
