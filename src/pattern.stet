@@ -4,9 +4,8 @@ import ./counts
 import ./mismatches { Mismatch, all_fit }
 import ./pattern_rows { Method, PatternRow, Unworkable, is_reading_of, side_of }
 import ./plain { PlainError }
-import ./reading { without_markers }
 import ./row_repeat { RepeatError }
-import ./stitches { Stitch, Times }
+import ./stitches { Times }
 
 pub type Pattern {
   pub readonly method: Method,
@@ -55,9 +54,10 @@ pub spec fn obstacle_above(
   setting = try charted.plain
   if not is_below_plain(drawn, index, charted) { return none }
 
-  runs_on = method == :circular and index > 0 and drawn[index - 1].number + 1 == drawn[index].number
-  lead = if runs_on { without_markers(drawn[index - 1].worked.in_full(1)).last() } else { none }
-  plain.obstacle(drawn[index].worked, lead, setting.edge)
+  // Only a drawn row can add to a double yo in the next, since a plain one has no yo.
+  follows_drawn = index > 0 and drawn[index - 1].number + 1 == drawn[index].number
+  previous = if follows_drawn { some(drawn[index - 1]) } else { none }
+  plain.obstacle(drawn[index].worked, previous, method, setting.edge)
 }
 
 // `row` is the plain row above a right-side one, and is worked from the side that faces the
@@ -260,7 +260,8 @@ fn add_plain_rows(
 
     number = below.number + 1
     side = side_of(number, method, charted.first_side)
-    worked = plain.row_above(below.worked, lead_into(drawn, index, method), setting, side) catch e {
+    previous: read PatternRow? = rows.get(rows.size - 2)
+    worked = plain.row_above(below.worked, previous, method, setting, side) catch e {
       fail PatternError.unwritable(number, below.source, e)
     }
 
@@ -275,11 +276,4 @@ fn has_plain_row_above(drawn: [PatternRow], index: Size, charted: Chart) -> Bool
   if drawn.get(index + 1) is some(next) { return next.number > row.number + 1 }
   chart.would_be_plain(row.number + 1, charted.plain, charted.first_side)
     and counts.makes(row.worked).at(1) > 0
-}
-
-// One round runs straight on into the next. Only a drawn one matters, since a plain one has no yo.
-fn lead_into(drawn: [PatternRow], index: Size, method: Method) -> Stitch? {
-  previous = try drawn.get(index - 1)
-  if method == :flat or previous.number + 1 != drawn[index].number { return none }
-  previous.worked.last_stitch()
 }

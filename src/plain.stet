@@ -3,9 +3,11 @@ part plain_proofs
 
 import ./chart { PlainRows, Side, Style }
 import ./counts
+import ./double_yo
 import ./lemmas
-import ./reading { WorkedRow, without_markers }
-import ./stitches { Face, Standard, Stitch, Times }
+import ./pattern_rows { Method, PatternRow }
+import ./reading { WorkedRow }
+import ./stitches { Face, Stitch, Times }
 
 // Why a plain row can't be written.
 pub table PlainError | problem: Str {
@@ -14,39 +16,19 @@ pub table PlainError | problem: Str {
   edge_in_frame      | "has its garter edge in the frame"
 }
 
-// A yo, or a stitch with a name of its own that uses no stitches and makes some.
-spec fn counts_as_yo(stitch: Stitch) -> Bool {
-  stitch.name == "yo"
-    or stitch.uses == 0
-      and stitch.makes > 0
-      and every standard: Standard { not standard.written.equals_no_case_ascii(stitch.name) }
-}
-
-// One of these stitches is a yo that makes two or more, or that's worked straight after another.
-spec fn has_two_loops(lead: Stitch?, worked: [Stitch]) -> Bool {
-  any at, stitch in worked {
-    counts_as_yo(stitch)
-      and (stitch.makes >= 2
-        or if at == 0 {
-          lead is some(first) and counts_as_yo(first)
-        } else {
-          counts_as_yo(worked[at - 1])
-        })
-  }
-}
-
-pub spec fn is_doubled(lead: Stitch?, worked: [Stitch]) -> Bool {
-  has_two_loops(lead, without_markers(worked))
-}
-
 spec fn left_by(worked: [Stitch]) -> Int { worked.sum(stitch => Int(stitch.makes)) }
 
 spec fn on_needle(worked: [Stitch]) -> [Face] { worked.flat_map(stitch => stitch.faces()) }
 
 // The first reason, if there is one, that no plain row can be worked above this row.
-pub spec fn obstacle(below: WorkedRow, lead: Stitch?, edge: u16) -> PlainError? {
+pub spec fn obstacle(
+  below: WorkedRow,
+  previous: PatternRow?,
+  method: Method,
+  edge: u16,
+) -> PlainError? {
   if counts.makes_at(below, 1) == 0 { return :no_stitches }
-  if any repeats: Times { is_doubled(lead, below.in_full(repeats)) } { return :double_yo }
+  if double_yo.is_left_by(below, previous, method) { return :double_yo }
   if left_by(below.repeat) > 0 and (left_by(below.before) < edge or left_by(below.after) < edge) {
     return :edge_in_frame
   }
@@ -86,18 +68,24 @@ pub spec fn keeps_count(row: WorkedRow, below: WorkedRow) -> Bool {
   }
 }
 
-// `below` is a right-side row, as every row below a plain one is. `lead` is the stitch that's
-// worked straight before it, with no turn between.
-pub fn row_above(below: WorkedRow, lead: Stitch?, setting: PlainRows, side: Side) -> WorkedRow {
+// `below` is a right-side row, as every row below a plain one is. `previous` is the row
+// that's worked before it.
+pub fn row_above(
+  below: WorkedRow,
+  previous: read PatternRow?,
+  method: Method,
+  setting: PlainRows,
+  side: Side,
+) -> WorkedRow {
   claim if succeeds { is_above(result, below, setting, side) }
   claim if succeeds { keeps_count(result, below) }
-  claim match obstacle(below, lead, setting.edge) {
+  claim match obstacle(below, previous, method, setting.edge) {
     none => succeeds
     some(expected) => fails PlainError(reason) and reason == expected
   }
 
   if counts.makes(below).at(1) == 0 { fail PlainError.no_stitches }
-  if has_double_yo(below, lead) { fail PlainError.double_yo }
+  if double_yo.is_in(below, previous, method) { fail PlainError.double_yo }
 
   narrowest_side = min(counts.made_by(below.before), counts.made_by(below.after))
   if counts.made_by(below.repeat) > 0 and narrowest_side < setting.edge {
@@ -131,33 +119,6 @@ pub fn is_reversible(row: WorkedRow) -> Bool {
   }
 
   row.is_worked_like(turned)
-}
-
-pub fn has_double_yo(row: WorkedRow, lead: Stitch?) -> Bool {
-  claim result == any repeats: Times { is_doubled(lead, row.in_full(repeats)) }
-
-  // A second repeat puts the start of the frame after its end, and a third adds nothing new.
-  proof two_repeats_cover_all(row, lead)
-  var worked = row.before + row.repeat.repeat(2) + row.after
-  worked.retain(stitch => not stitch.is_marker())
-
-  var is_after_yo = lead is some(stitch) and is_yo(stitch)
-  for at, stitch in worked {
-    invariant not has_two_loops(lead, worked[..at])
-    invariant is_after_yo == ends_in_yo(lead, worked[..at])
-
-    if is_yo(stitch) and (is_after_yo or stitch.makes >= 2) { return true }
-    is_after_yo = is_yo(stitch)
-  }
-
-  false
-}
-
-fn is_yo(stitch: Stitch) -> Bool {
-  claim result == counts_as_yo(stitch)
-
-  stitch.name == Standard.yo.written
-    or stitch.uses == 0 and stitch.makes > 0 and stitches.find_standard(stitch.name) is none
 }
 
 fn work_above(below: WorkedRow, setting: PlainRows, side: Side) -> WorkedRow {

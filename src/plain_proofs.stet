@@ -1,46 +1,5 @@
-// Why what's worked out for one or two repeats of the frame holds at every size.
+// Why what's worked out for one repeat of the frame holds at every size.
 part of plain
-
-spec fn ends_in_yo(lead: Stitch?, worked: [Stitch]) -> Bool {
-  if worked.size > 0 {
-    counts_as_yo(worked[worked.size - 1])
-  } else {
-    lead is some(stitch) and counts_as_yo(stitch)
-  }
-}
-
-// The last stitch to have been worked, counting the one that led into these.
-spec fn last_of(lead: Stitch?, worked: [Stitch]) -> Stitch? {
-  if worked.size > 0 { worked[worked.size - 1] } else { lead }
-}
-
-// If any size has a double yo, two repeats do.
-proof fn two_repeats_cover_all(row: WorkedRow, lead: Stitch?) {
-  claim every repeats: Times {
-    if is_doubled(lead, row.in_full(repeats)) { is_doubled(lead, row.in_full(2)) }
-  } by {
-    reading.drops_markers_in_parts(row, repeats)
-    (before, repeat, after) =
-      (without_markers(row.before), without_markers(row.repeat), without_markers(row.after))
-    doubled_in_parts(before, repeat, after, lead, repeats)
-    doubled_in_parts(before, repeat, after, lead, 2)
-  }
-}
-
-// A double yo ends in one of the row's three parts, or where one repeat meets the next.
-proof fn doubled_in_parts(
-  before: [Stitch],
-  repeat: [Stitch],
-  after: [Stitch],
-  lead: Stitch?,
-  repeats: Times,
-) {
-  claim has_two_loops(lead, before + repeat.repeat(repeats) + after)
-    == (has_two_loops(lead, before)
-      or has_two_loops(last_of(lead, before), repeat)
-      or repeats > 1 and has_two_loops(last_of(last_of(lead, before), repeat), repeat)
-      or has_two_loops(last_of(last_of(lead, before), repeat), after))
-}
 
 proof fn has_a_face_for_each(worked: [Stitch]) {
   require every stitch in worked { stitch.faces() returns _ }

@@ -12,26 +12,6 @@ pub spec fn WorkedRow.in_full(self, repeats: Times) -> [Stitch] {
   @before + @repeat.repeat(repeats) + @after
 }
 
-// A stitch that uses and makes nothing, like a marker, doesn't part the two on either side of it.
-pub spec fn without_markers(worked: [Stitch]) -> [Stitch] {
-  worked.filter(stitch => stitch.uses > 0 or stitch.makes > 0)
-}
-
-// The last that isn't a marker.
-pub fn WorkedRow.last_stitch(self) -> Stitch? {
-  claim every repeats: Times { result == without_markers(@in_full(repeats)).last() } by {
-    drops_markers_in_parts(self, repeats)
-  }
-
-  last_in(@after) else last_in(@repeat) else last_in(@before)
-}
-
-fn last_in(worked: [Stitch]) -> Stitch? {
-  claim result == without_markers(worked).last()
-
-  worked.last_where(stitch => not stitch.is_marker())
-}
-
 // Whether the two have the same stitches at every size, wherever their frames are.
 pub fn WorkedRow.is_worked_like(self, other: WorkedRow) -> Bool {
   claim result == every repeats: Times { @in_full(repeats) == other.in_full(repeats) }
@@ -161,13 +141,6 @@ proof fn reads_in_parts(row: DrawnRow) {
   } by {
     lemmas.filter_map_parts(row.left, row.frame, repeats, row.right, from_back)
   }
-}
-
-pub proof fn drops_markers_in_parts(row: WorkedRow, repeats: Times) {
-  claim without_markers(row.in_full(repeats))
-    == without_markers(row.before)
-      + without_markers(row.repeat).repeat(repeats)
-      + without_markers(row.after)
 }
 
 proof fn two_sizes_settle(a: WorkedRow, b: WorkedRow) {

@@ -1,9 +1,10 @@
 // Checks that the knitter can go back from a page's last row to the one in `repeat from:`.
 import ./chart { Chart, ChartRow, RowNumber }
 import ./counts { Count }
+import ./double_yo
 import ./pattern_rows { Method, PatternRow, side_of }
 import ./plain
-import ./reading { WorkedRow, without_markers }
+import ./reading { WorkedRow }
 import ./stitches { Times }
 
 // Why the rows can't be repeated.
@@ -21,18 +22,6 @@ spec fn can_change_sides(first: Int, rows: [PatternRow], charted: Chart) -> Bool
     and every row in rows {
       if row.number >= first and row.is_plain { plain.is_same_from_both_sides(row.worked) }
     }
-}
-
-// If the three are worked in this order, then at some size `row` is plain and works into a double
-// yo.
-spec fn works_into_double_yo(
-  earlier: PatternRow,
-  below: PatternRow,
-  row: PatternRow,
-  method: Method,
-) -> Bool {
-  lead = if method == :circular { without_markers(earlier.worked.in_full(1)).last() } else { none }
-  row.is_plain and any repeats: Times { plain.is_doubled(lead, below.worked.in_full(repeats)) }
 }
 
 // This is the first reason that applies, or none if the rows from the one that `digits` names can
@@ -56,9 +45,13 @@ pub spec fn is_verdict(
       and (rows.size - first + 1) % 2 == 1
       and not can_change_sides(first, rows, charted) {
     reason is some(:changes_sides)
-  } else if rows.size > 1 and works_into_double_yo(rows[rows.size - 2], end, start, method) {
+  } else if rows.size > 1
+      and start.is_plain
+      and double_yo.is_left_by(end.worked, rows[rows.size - 2], method) {
     reason is some(:double_yo(number)) and number == first
-  } else if first < rows.size and works_into_double_yo(end, start, rows[first], method) {
+  } else if first < rows.size
+      and rows[first].is_plain
+      and double_yo.is_left_by(start.worked, end, method) {
     reason is some(:double_yo(number)) and number == first + 1
   } else {
     reason is none
@@ -87,11 +80,11 @@ pub fn first_row(digits: Str, rows: [PatternRow], charted: Chart, method: Method
   }
 
   // Only the first two rows are worked above anything new, the second time round.
-  if start.is_plain and meets_double_yo(rows[rows.size - 2], end, method) {
+  if start.is_plain and double_yo.is_in(end.worked, rows[rows.size - 2], method) {
     fail RepeatError.double_yo(first)
   }
 
-  if first < rows.size and rows[first].is_plain and meets_double_yo(end, start, method) {
+  if first < rows.size and rows[first].is_plain and double_yo.is_in(start.worked, end, method) {
     fail RepeatError.double_yo(first + 1)
   }
 
@@ -103,12 +96,6 @@ fn are_reversible(first: RowNumber, rows: [PatternRow], charted: Chart) -> Bool 
 
   charted.rows.all(row => row.number < first or reading.is_reversible(row.drawn))
     and rows.all(row => row.number < first or not row.is_plain or plain.is_reversible(row.worked))
-}
-
-// Whether the row that's worked after these two works into a double yo.
-fn meets_double_yo(earlier: PatternRow, below: PatternRow, method: Method) -> Bool {
-  lead = if method == :circular { earlier.worked.last_stitch() } else { none }
-  plain.has_double_yo(below.worked, lead)
 }
 
 // However often a drawn row comes round again, what's written for it shows the chart from the side

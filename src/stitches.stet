@@ -86,8 +86,6 @@ table spelled_out(name: Str) -> Standard? {
   _                      => none
 }
 
-pub fn Stitch.is_marker(self) -> Bool { @uses == 0 and @makes == 0 }
-
 // How each stitch that this one makes looks from the front, from right to left.
 pub fn Stitch.faces(self) -> List<Face> {
   claim result.size == @makes
