@@ -1,11 +1,12 @@
-// Works out a plain row that a chart leaves out, from the row below it.
-part plain_proofs
+// Puts in the plain rows that a chart leaves out, or says why one can't be written.
+part plain_stitches, plain_proofs
 
-import ./chart { PlainRows, Side, Style }
+import ./chart { Chart, Line, PlainRows, Side, Style }
 import ./counts
 import ./double_yo
 import ./lemmas
-import ./pattern_rows { Method, PatternRow }
+import ./mismatches { all_fit }
+import ./pattern_rows { Method, PatternRow, is_reading_of, side_of }
 import ./reading { WorkedRow }
 import ./stitches { Face, Stitch, Times }
 
@@ -16,12 +17,23 @@ pub table PlainError | problem: Str {
   edge_in_frame      | "has its garter edge in the frame"
 }
 
-spec fn left_by(worked: [Stitch]) -> Int { worked.sum(stitch => Int(stitch.makes)) }
+// Plain row `number` can't be written. `below` is the line of the row below it.
+pub data Unwritable { number: Int, below: Line, reason: PlainError }
 
-spec fn on_needle(worked: [Stitch]) -> [Face] { worked.flat_map(stitch => stitch.faces()) }
+// The chart leaves out the row above the drawn one at `index`, and the page is to have it.
+spec fn is_below_plain(drawn: [PatternRow], index: Size, charted: Chart) -> Bool {
+  index < drawn.size
+    and charted.plain is not none
+    and chart.is_plain_number(drawn[index].number + 1, charted.first_side)
+    and if index + 1 < drawn.size {
+      drawn[index + 1].number != drawn[index].number + 1
+    } else {
+      counts.makes_at(drawn[index].worked, 1) > 0
+    }
+}
 
 // The first reason, if there is one, that no plain row can be worked above this row.
-pub spec fn obstacle(
+spec fn obstacle(
   below: WorkedRow,
   previous: PatternRow?,
   method: Method,
@@ -36,41 +48,144 @@ pub spec fn obstacle(
   none
 }
 
-// Each stitch that a right-side row leaves has one k or p above it, which looks from the front as
-// the settings say.
-pub spec fn is_worked_above(
-  worked: [Stitch],
-  below: [Stitch],
-  setting: PlainRows,
-  side: Side,
+// Why the plain row above the drawn one at `index` can't be written, if there's one and it can't.
+spec fn obstacle_above(
+  drawn: [PatternRow],
+  index: Size,
+  charted: Chart,
+  method: Method,
+) -> PlainError? {
+  setting = try charted.plain
+  if not is_below_plain(drawn, index, charted) { return none }
+
+  // Only a drawn row can add to a double yo in the next, since a plain one has no yo.
+  follows_drawn = index > 0 and drawn[index - 1].number + 1 == drawn[index].number
+  previous = if follows_drawn { some(drawn[index - 1]) } else { none }
+  obstacle(drawn[index].worked, previous, method, setting.edge)
+}
+
+// `row` is the plain row above a right-side one, and is worked from the side that faces the
+// knitter.
+spec fn is_plain_row(row: PatternRow, below: PatternRow, charted: Chart, method: Method) -> Bool {
+  charted.plain is some(setting)
+    and row.is_plain
+    and below.side == :right
+    and row.side == side_of(row.number, method, charted.first_side)
+    and is_above(row.worked, below.worked, setting, row.side)
+    and keeps_count(row.worked, below.worked)
+}
+
+// The page has the drawn row at `index` under its number, and then any plain row that it's below.
+spec fn has_in_place(
+  rows: [PatternRow],
+  drawn: [PatternRow],
+  index: Size,
+  charted: Chart,
+  method: Method,
 ) -> Bool {
-  worked.size == on_needle(below).size and every at, stitch in worked {
-    is_purl = at < setting.edge or worked.size - at <= setting.edge or match setting.style {
-      :stockinette => false
-      :garter => true
-      :as_set => on_needle(below)[if side == :right { at } else { worked.size - 1 - at }] == :purl
+  if index >= drawn.size { return false }
+
+  row = drawn[index]
+  row.number <= rows.size
+    and rows[row.number - 1] == row
+    and if is_below_plain(drawn, index, charted) {
+      row.number < rows.size and is_plain_row(rows[row.number], row, charted, method)
+    }
+}
+
+// The page is the drawn rows and the plain ones, and each of those can be written.
+pub spec fn is_filled_in(
+  rows: [PatternRow],
+  drawn: [PatternRow],
+  charted: Chart,
+  method: Method,
+) -> Bool {
+  drawn.size > 0
+    and rows.size
+      == drawn[drawn.size - 1].number
+        + (if is_below_plain(drawn, drawn.size - 1, charted) { 1 } else { 0 })
+    and (every i in 0..drawn.size { has_in_place(rows, drawn, i, charted, method) })
+    and every i in 0..drawn.size { obstacle_above(drawn, i, charted, method) is none }
+}
+
+// This is the lowest plain row that can't be written.
+pub spec fn is_first_unwritable(
+  refused: Unwritable,
+  drawn: [PatternRow],
+  charted: Chart,
+  method: Method,
+) -> Bool {
+  any index, below in drawn {
+    refused.number == below.number + 1
+      and refused.below == below.source
+      and obstacle_above(drawn, index, charted, method) == some(refused.reason)
+      and every i in 0..index { obstacle_above(drawn, i, charted, method) is none }
+  }
+}
+
+// Returns the page's rows: the drawn ones, with a plain row wherever the chart leaves one out.
+pub fn fill_in(take drawn: List<PatternRow>, charted: Chart, method: Method) -> List<PatternRow> {
+  proved require drawn.size == charted.rows.size and all_fit(drawn)
+  proved require every i, row in drawn { is_reading_of(row, charted, i, method) }
+  claim if succeeds { is_filled_in(result, drawn, charted, method) }
+  claim if succeeds {
+    all_fit(result) and every i, row in result { row.number == i + 1 }
+  }
+
+  claim if fails {
+    fails Unwritable(refused) and is_first_unwritable(refused, drawn, charted, method)
+  }
+
+  // With no plain rows, no number is skipped.
+  prove if charted.plain is none {
+    every i, row in drawn { row.number == i + 1 }
+  }
+
+  setting = charted.plain else return drawn
+  var rows = List<PatternRow>()
+  for index, below in drawn {
+    invariant rows.size
+      == if index == 0 {
+        0
+      } else {
+        drawn[index - 1].number + if is_below_plain(drawn, index - 1, charted) { 1 } else { 0 }
+      }
+
+    // A plain row leaves what it found, so the next drawn row fits it too.
+    invariant all_fit(rows)
+      and if 0 < index < drawn.size {
+        counts.follows(rows[rows.size - 1].worked, drawn[index].worked)
+      }
+
+    // Each drawn row so far is under its own number, with any plain row above it.
+    invariant every i in 0..index { has_in_place(rows, drawn, i, charted, method) }
+    invariant every i in 0..index { obstacle_above(drawn, i, charted, method) is none }
+
+    rows.push(below)
+    if not has_plain_row_above(drawn, index, charted) { continue }
+
+    number = below.number + 1
+    side = side_of(number, method, charted.first_side)
+    previous: read PatternRow? = rows.get(rows.size - 2)
+    worked = row_above(below.worked, previous, method, setting, side) catch reason {
+      fail Unwritable { number, below: below.source, reason }
     }
 
-    stitch.name == if is_purl == (side == :right) { "p" } else { "k" }
+    rows.push(PatternRow { number, side, worked, source: below.source, is_plain: true })
   }
+
+  rows
 }
 
-pub spec fn is_above(row: WorkedRow, below: WorkedRow, setting: PlainRows, side: Side) -> Bool {
-  row.repeat.size == left_by(below.repeat) and every repeats: Times {
-    is_worked_above(row.in_full(repeats), below.in_full(repeats), setting, side)
-  }
+fn has_plain_row_above(drawn: [PatternRow], index: Size, charted: Chart) -> Bool {
+  row = drawn[index]
+  if drawn.get(index + 1) is some(next) { return next.number > row.number + 1 }
+  chart.would_be_plain(row.number + 1, charted.plain, charted.first_side)
+    and counts.makes(row.worked).at(1) > 0
 }
 
-// At every size, the row uses what the one below leaves, and leaves just as many.
-pub spec fn keeps_count(row: WorkedRow, below: WorkedRow) -> Bool {
-  counts.follows(below, row) and every repeats: Times {
-    counts.makes_at(row, repeats) == counts.makes_at(below, repeats)
-  }
-}
-
-// `below` is a right-side row, as every row below a plain one is. `previous` is the row
-// that's worked before it.
-pub fn row_above(
+// `previous` is the row that's worked before `below`.
+fn row_above(
   below: WorkedRow,
   previous: read PatternRow?,
   method: Method,
@@ -93,119 +208,4 @@ pub fn row_above(
   }
 
   work_above(below, setting, side)
-}
-
-// At every size, a plain row is the same when it's read backward with k and p exchanged.
-pub spec fn is_same_from_both_sides(row: WorkedRow) -> Bool {
-  every repeats: Times {
-    row.in_full(repeats) == worked_from(on_needle(row.in_full(repeats)), :wrong)
-  }
-}
-
-pub fn is_reversible(row: WorkedRow) -> Bool {
-  claim result == is_same_from_both_sides(row)
-
-  turned = read_faces(
-    faces_left_by(row.before),
-    faces_left_by(row.repeat),
-    faces_left_by(row.after),
-    :wrong,
-  )
-
-  prove every repeats: Times {
-    turned.in_full(repeats) == worked_from(on_needle(row.in_full(repeats)), :wrong)
-  } by {
-    lemmas.flat_map_parts(row.before, row.repeat, repeats, row.after, stitch => stitch.faces())
-  }
-
-  row.is_worked_like(turned)
-}
-
-fn work_above(below: WorkedRow, setting: PlainRows, side: Side) -> WorkedRow {
-  proved require left_by(below.repeat) == 0
-    or setting.edge <= left_by(below.before) and setting.edge <= left_by(below.after)
-  claim is_above(result, below, setting, side)
-  claim keeps_count(result, below)
-
-  // The garter edge stays out of the frame, so one repeat shows them all.
-  faces = faces_above(faces_left_by(below.before + below.repeat + below.after), setting)
-  start = counts.made_by(below.before)
-  end = start + counts.made_by(below.repeat)
-  (before, repeat, after) = (faces[..start], faces[start..end], faces[end..])
-  row = read_faces(before, repeat, after, side)
-
-  prove faces == before + repeat + after
-  prove every repeats: Times {
-    is_worked_above(row.in_full(repeats), below.in_full(repeats), setting, side)
-      and is_as_wide(row.in_full(repeats), below.in_full(repeats))
-  } by {
-    looks_plain_at_any_size(before, repeat, after, below, setting, repeats)
-    is_worked_as_it_looks(
-      row.in_full(repeats),
-      before + repeat.repeat(repeats) + after,
-      below.in_full(repeats),
-      setting,
-      side,
-    )
-  }
-
-  row
-}
-
-fn faces_left_by(worked: [Stitch]) -> List<Face> {
-  claim result == on_needle(worked)
-  claim every stitch in worked { stitch.faces() returns _ }
-
-  worked.flat_map(stitch => stitch.faces())
-}
-
-// How the plain row looks from the front, above stitches that look like these.
-fn faces_above(below: [Face], setting: PlainRows) -> List<Face> {
-  claim looks_plain(result, below, setting)
-
-  List.filled_by(below.size, at => {
-    is_in_edge = at < setting.edge or at >= below.size - setting.edge
-    if is_in_edge { Face.purl } else { face_above(setting.style, below[at]) }
-  })
-}
-
-table face_above(style: Style, below: Face) -> Face {
-  :stockinette | _ => :knit
-  :garter      | _ => :purl
-  :as_set      | _ => below
-}
-
-// The faces run from right to left, as the right side is worked.
-fn read_faces(before: [Face], repeat: [Face], after: [Face], side: Side) -> WorkedRow {
-  claim result.repeat.size == repeat.size
-  claim every repeats: Times {
-    result.in_full(repeats) == worked_from(before + repeat.repeat(repeats) + after, side)
-  } by {
-    reads_in_parts(before, repeat, after, repeats, side)
-  }
-
-  match side {
-    :right => WorkedRow {
-      before: from_front(before),
-      repeat: from_front(repeat),
-      after: from_front(after),
-    }
-    :wrong => WorkedRow {
-      before: from_back(after),
-      repeat: from_back(repeat),
-      after: from_back(before),
-    }
-  }
-}
-
-fn from_front(faces: [Face]) -> List<Stitch> {
-  claim result == worked_from(faces, :right)
-
-  faces.map(face => face.front.stitch())
-}
-
-fn from_back(faces: [Face]) -> List<Stitch> {
-  claim result == worked_from(faces, :wrong)
-
-  faces.reversed().map(face => face.back.stitch())
 }

@@ -4,7 +4,7 @@ import ./counts { Count }
 import ./mismatches { Mismatch }
 import ./pattern { PatternError }
 import ./pattern_rows { Method, Unworkable }
-import ./plain { PlainError }
+import ./plain { PlainError, Unwritable }
 import ./row_repeat { RepeatError }
 import ./sizes { SizeError }
 import ./writing { multiple_text, stitch_count }
@@ -38,7 +38,7 @@ pub fn pattern_error(file: Str, method: Method, error: PatternError) -> Text {
       "{method.row} 1 uses no stitches: leave the cast-on out of the chart, and start with the "
         + "first row that's worked",
     )
-    :unwritable(number, below, reason) =>
+    :unwritable(Unwritable { number, below, reason }) =>
       at_line(file, below, unwritable_text(method, number, reason))
     :unrepeatable(setting, last, reason) =>
       at_line(file, setting.source, repeat_text(method, setting.digits, last, reason))
