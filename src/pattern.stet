@@ -2,7 +2,7 @@
 import ./chart { Chart, Line, RepeatFrom, RowNumber }
 import ./counts
 import ./mismatches { Mismatch, all_fit }
-import ./pattern_rows { Method, PatternRow, Unworkable, is_reading_of }
+import ./pattern_rows { Method, PatternRow, Unworkable, is_reading_of, read_drawn }
 import ./plain { Unwritable }
 import ./row_repeat { RepeatError }
 import ./stitches { Times }
@@ -25,6 +25,7 @@ pub type Pattern {
     first <= @rows.size and counts.follows(@rows[@rows.size - 1].worked, @rows[first - 1].worked)
   }
 
+// There's a case for each step of `follow`, in order.
 pub type PatternError =
   | no_wrong_side(Unworkable)
   | mismatches(List<Mismatch>)
@@ -32,11 +33,11 @@ pub type PatternError =
   | unwritable(Unwritable)
   | unrepeatable(RepeatFrom, last: Int, RepeatError)
 
+// Takes the five steps that the claims describe, and refuses the chart at the first that fails.
 pub fn follow(charted: Chart, method: Method) -> Pattern {
+  // 1. Each drawn row is read from the side that faces the knitter, and keeps its number. A stitch
+  // with no wrong-side form is refused there, and never left out like a placeholder.
   claim if succeeds { result.method == method }
-  claim if succeeds and charted.plain is none { result.rows.size == charted.rows.size }
-
-  // Every drawn row keeps its number.
   claim if succeeds {
     every i, row in charted.rows {
       row.number <= result.rows.size
@@ -45,16 +46,47 @@ pub fn follow(charted: Chart, method: Method) -> Pattern {
   }
 
   claim if succeeds {
-    pattern_rows.read_drawn(charted, method) returns readings
-      and plain.is_filled_in(result.rows, readings, charted, method)
+    every i in 0..charted.rows.size { not pattern_rows.lacks_wrong_side(charted, i, method) }
+  }
+
+  claim if fails PatternError.no_wrong_side(refused) {
+    pattern_rows.is_unworkable(refused, charted, method)
+  }
+
+  // 2. Every row that doesn't fit the one below is listed.
+  claim if fails PatternError.mismatches(found) {
+    not found.is_empty()
+      and read_drawn(charted, method) returns drawn
+      and mismatches.are_all_listed(found, drawn)
+  }
+
+  // 3. A chart whose rows fit is refused if no size would give it a cast-on. Any other whose rows
+  // fit gets as far as step 4.
+  claim if fails PatternError.nothing_to_cast_on(line) {
+    read_drawn(charted, method) returns drawn
+      and all_fit(drawn)
+      and line == charted.rows[0].source
+      and every repeats: Times { counts.uses_at(drawn[0].worked, repeats) == 0 }
+  }
+
+  claim if read_drawn(charted, method) returns drawn {
+    (succeeds or fails PatternError.unwritable(_) or fails PatternError.unrepeatable(_, _, _))
+      == (all_fit(drawn) and counts.uses_at(drawn[0].worked, 1) > 0)
+  }
+
+  // 4. The plain rows are put in, unless one can't be written.
+  claim if succeeds and charted.plain is none { result.rows.size == charted.rows.size }
+  claim if succeeds {
+    read_drawn(charted, method) returns drawn
+      and plain.is_filled_in(result.rows, drawn, charted, method)
   }
 
   claim if fails PatternError.unwritable(refused) {
-    pattern_rows.read_drawn(charted, method) returns readings
-      and plain.is_first_unwritable(refused, readings, charted, method)
+    read_drawn(charted, method) returns drawn
+      and plain.is_first_unwritable(refused, drawn, charted, method)
   }
 
-  // The page repeats from the row that the chart gives, and only if nothing stands in the way.
+  // 5. The page repeats from the row that the chart gives, and only if nothing stands in the way.
   claim if succeeds {
     match charted.repeat_from {
       none => result.repeat_from is none
@@ -64,53 +96,25 @@ pub fn follow(charted: Chart, method: Method) -> Pattern {
     }
   }
 
-  // A repeat is only refused once all the plain rows have been written.
   claim if fails PatternError.unrepeatable(given, last, reason) {
     charted.repeat_from == some(given)
-      and pattern_rows.read_drawn(charted, method) returns readings
-      and all_fit(readings)
-      and plain.fill_in(readings, charted, method) returns page_rows
-      and plain.is_filled_in(page_rows, readings, charted, method)
+      and read_drawn(charted, method) returns drawn
+      and all_fit(drawn)
+      and plain.fill_in(drawn, charted, method) returns page_rows
+      and plain.is_filled_in(page_rows, drawn, charted, method)
       and last == page_rows.size
       and row_repeat.is_verdict(reason, given.digits, page_rows, charted, method)
   }
 
-  // `is_reading_of` would let a stitch with no wrong-side form be left out, like a placeholder.
-  claim if succeeds {
-    every i in 0..charted.rows.size { not pattern_rows.lacks_wrong_side(charted, i, method) }
-  }
+  rows = read_drawn(charted, method) catch e { fail PatternError.no_wrong_side(e) }
 
-  // A chart whose rows can all be read is only refused if one of them doesn't fit, if row 1 uses
-  // no stitches, or else if a plain row can't be written or the rows can't be repeated.
-  claim if pattern_rows.read_drawn(charted, method) returns readings {
-    (succeeds or fails PatternError.unwritable(_) or fails PatternError.unrepeatable(_, _, _))
-      == (all_fit(readings) and counts.uses_at(readings[0].worked, 1) > 0)
-  }
-
-  // The chart's other faults are reported first, and no size would have given it a cast-on.
-  claim if fails PatternError.nothing_to_cast_on(line) {
-    pattern_rows.read_drawn(charted, method) returns readings
-      and all_fit(readings)
-      and line == charted.rows[0].source
-      and every repeats: Times { counts.uses_at(readings[0].worked, repeats) == 0 }
-  }
-
-  claim if fails PatternError.mismatches(found) {
-    not found.is_empty()
-      and pattern_rows.read_drawn(charted, method) returns readings
-      and mismatches.are_all_listed(found, readings)
-  }
-
-  claim if fails PatternError.no_wrong_side(refused) {
-    pattern_rows.is_unworkable(refused, charted, method)
-  }
-
-  rows = pattern_rows.read_drawn(charted, method) catch e { fail PatternError.no_wrong_side(e) }
   misfits = mismatches.find(rows)
   if not misfits.is_empty() { fail PatternError.mismatches(misfits) }
+
   if counts.uses(rows[0].worked).at(1) == 0 { fail PatternError.nothing_to_cast_on(rows[0].source) }
 
   filled = plain.fill_in(rows, charted, method) catch e { fail PatternError.unwritable(e) }
+
   setting = charted.repeat_from else return Pattern { method, rows: filled, repeat_from: none }
   first = row_repeat.first_row(setting.digits, filled, charted, method) catch e {
     fail PatternError.unrepeatable(setting, filled.size, e)
