@@ -3,64 +3,61 @@
 import ./counts
 import ./lemmas
 import ./pattern { Pattern }
+import ./pattern_rows { Method }
 import ./reading { WorkedRow }
 import ./sizes { Sizing }
 import ./stitches { Standard, Stitch, Times }
 
 // A BO has a stitch other than BO somewhere after it.
-pub spec fn goes_on(worked: [Stitch]) -> Bool {
+spec fn goes_on(worked: [Stitch]) -> Bool {
   any i, stitch in worked {
     stitch.name == "BO" and any j, later in worked { j > i and later.name != "BO" }
   }
 }
 
-// The row has a BO, and leaves stitches.
-pub spec fn binds_off_part(worked: [Stitch]) -> Bool {
+spec fn has_bind_off_and_leaves_stitches(worked: [Stitch]) -> Bool {
   worked.any(stitch => stitch.name == "BO") and worked.sum(stitch => Int(stitch.makes)) > 0
 }
 
-pub spec fn needs_note_at(knitted: Pattern, repeats: Times) -> Bool {
-  any row in knitted.rows {
-    worked = row.worked.in_full(repeats)
-    goes_on(worked) or knitted.method == :circular and binds_off_part(worked)
-  }
+spec fn needs_note_at(row: WorkedRow, method: Method, repeats: Times) -> Bool {
+  goes_on(row.in_full(repeats))
+    or method == :circular and has_bind_off_and_leaves_stitches(row.in_full(repeats))
 }
 
 pub fn needs_note(knitted: Pattern, sizing: Sizing) -> Bool {
   claim result == match sizing {
-    :repeats(repeats) => needs_note_at(knitted, repeats)
-    :every_size => any repeats: Times { needs_note_at(knitted, repeats) }
+    :repeats(repeats) => any row in knitted.rows {
+      needs_note_at(row.worked, knitted.method, repeats)
+    }
+    :every_size => any repeats: Times {
+      any row in knitted.rows { needs_note_at(row.worked, knitted.method, repeats) }
+    }
   }
 
-  proof two_repeats_cover_all(knitted)
+  proof note_shows_in_two_repeats(knitted)
   repeats: Times = match sizing {
     :repeats(times) => times
     :every_size => 2
   }
 
-  knitted.rows.any(row => row_goes_on(row.worked, repeats))
-    or knitted.method == :circular and knitted.rows.any(row => row_binds_off_part(row.worked))
+  knitted.rows.any(row => row_needs_note(row.worked, knitted.method, repeats))
 }
 
-fn row_binds_off_part(row: WorkedRow) -> Bool {
-  claim every repeats: Times { result == binds_off_part(row.in_full(repeats)) }
-
-  (row.before.any(is_bind_off) or row.repeat.any(is_bind_off) or row.after.any(is_bind_off))
-    and counts.makes(row).at(1) > 0
-}
-
-fn row_goes_on(row: WorkedRow, repeats: Times) -> Bool {
-  claim result == goes_on(row.in_full(repeats))
+// A flat row is turned at its end, so only its own stitches can follow a bind-off. A round isn't
+// turned, so even one that ends by binding off goes on into any stitches that it leaves.
+fn row_needs_note(row: WorkedRow, method: Method, repeats: Times) -> Bool {
+  claim result == needs_note_at(row, method, repeats)
 
   // A second repeat puts the start of the frame after its end, and a third adds nothing new.
   frames = row.repeat.map(is_bind_off).repeat(min(repeats, 2))
   bound_off = row.before.map(is_bind_off) + frames + row.after.map(is_bind_off)
 
-  proof two_repeats_decide(row, repeats)
+  proof going_on_shows_in_two_repeats(row, repeats)
   prove bound_off == row.in_full(min(repeats, 2)).map(is_bind_off)
 
-  // In a sorted row, the bind-offs come last.
-  not bound_off.is_sorted()
+  first = bound_off.find(true) else return false
+  has_stitch_after = bound_off[first..].has(false)
+  has_stitch_after or method == :circular and counts.makes(row).at(1) > 0
 }
 
 fn is_bind_off(stitch: Stitch) -> Bool { stitch.name == Standard.bind_off.written }
@@ -71,32 +68,28 @@ spec fn goes_on_across(first: [Stitch], second: [Stitch]) -> Bool {
 }
 
 // If any size needs the note, two repeats do.
-proof fn two_repeats_cover_all(knitted: Pattern) {
+proof fn note_shows_in_two_repeats(knitted: Pattern) {
   claim every repeats: Times {
-    if needs_note_at(knitted, repeats) { needs_note_at(knitted, 2) }
+    every row in knitted.rows {
+      if needs_note_at(row.worked, knitted.method, repeats) {
+        needs_note_at(row.worked, knitted.method, 2)
+      }
+    }
   } by {
-    prove every row in knitted.rows {
-      if goes_on(row.worked.in_full(repeats)) { goes_on(row.worked.in_full(2)) }
-    } by {
-      two_repeats_decide(row.worked, repeats)
-    }
-
-    prove every row in knitted.rows {
-      binds_off_part(row.worked.in_full(repeats)) == binds_off_part(row.worked.in_full(2))
-    } by {
-      binds_off_part_at_any_size(row.worked, repeats)
-    }
+    going_on_shows_in_two_repeats(row.worked, repeats)
+    leaving_stitches_ignores_size(row.worked, repeats)
   }
 }
 
-proof fn binds_off_part_at_any_size(row: WorkedRow, repeats: Times) {
-  claim binds_off_part(row.in_full(repeats)) == binds_off_part(row.in_full(2))
+proof fn leaving_stitches_ignores_size(row: WorkedRow, repeats: Times) {
+  claim has_bind_off_and_leaves_stitches(row.in_full(repeats))
+    == has_bind_off_and_leaves_stitches(row.in_full(2))
 
   lemmas.sum_parts(row.before, row.repeat, repeats, row.after, stitch => Int(stitch.makes))
   lemmas.sum_parts(row.before, row.repeat, 2, row.after, stitch => Int(stitch.makes))
 }
 
-proof fn two_repeats_decide(row: WorkedRow, repeats: Times) {
+proof fn going_on_shows_in_two_repeats(row: WorkedRow, repeats: Times) {
   claim if repeats > 1 { goes_on(row.in_full(repeats)) == goes_on(row.in_full(2)) }
   claim if goes_on(row.in_full(repeats)) { goes_on(row.in_full(2)) }
 

@@ -708,7 +708,7 @@ test "a knitter can work every stitch from either side" {
 
 // What follows a bind-off may be across a placeholder, a side of the frame, or the end of a repeat
 // or of a round.
-test "a page has the note exactly when a stitch follows a bind-off, wherever that is" {
+test "a page has the note exactly when a stitch or the next round follows a bind-off" {
   kinds = [Square.bind_off, :knit, :over, :blank]
   row = Row { left: [each(kinds)], frame: [each(kinds), each(kinds)], right: [each(kinds)] }
   if not knitter.has_stitch(row.left + row.frame + row.right) { return }
