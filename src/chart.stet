@@ -105,41 +105,17 @@ pub fn parse(text: Str) -> Chart {
   }
 
   lines = filled_lines(text)
-  (setting_lines, rest) = split_at_heading(lines, "legend:")
-  (legend_lines, row_lines) = split_at_heading(rest, "chart:") catch e {
-    misplaced = setting_lines.first_where(line => is_heading(line, "chart:")) else fail e
-    fail ChartError.in_line(misplaced, :chart_above_legend)
-  }
-
-  if row_lines.is_empty() { fail ChartError.no_rows }
-
-  settings = read_settings(setting_lines)
+  sections = split_sections(lines)
+  settings = read_settings(sections.settings)
   first_side = settings.first_side else :right
-  plain = settings.style.map(style => PlainRows { style, edge: settings.edge?.width else 0 })
-
-  var key = Legend()
-  for line in legend_lines {
-    key.add(line.text) catch e { fail ChartError.in_line(line, :in_legend(e)) }
-  }
-
-  var chart_rows = List<ChartRow>()
-  for line in reverse row_lines {
-    // Only a plain row's number has been skipped so far.
-    invariant is_numbered_upward(chart_rows, plain, first_side)
-
-    next = (chart_rows.last()?.number else 0) + 1
-    is_left_out = would_be_plain(next, plain, first_side) and not rows.is_numbered(line.text, next)
-    number = if is_left_out { next + 1 } else { next }
-    drawn = rows.parse(line.text, number, key) catch e { fail ChartError.in_line(line, :in_row(e)) }
-    chart_rows.push(ChartRow { number, drawn, source: line })
-  }
-
+  plain = settings.plain_rows()
+  key = read_legend(sections.legend)
   Chart {
     title: settings.title,
     first_side,
     plain,
     repeat_from: settings.repeat_from,
-    rows: chart_rows,
+    rows: read_rows(sections.rows, key, plain, first_side),
   }
 }
 
@@ -167,14 +143,58 @@ fn filled_lines(text: Str) -> List<Line> {
   lines
 }
 
-fn split_at_heading(lines: [Line], heading: Str) -> ([Line], [Line]) {
-  at = lines.find_where(line => is_heading(line, heading))
-    else fail ChartError.missing_heading(heading)
+// The lines above `legend:`, those between the two headings, and those below `chart:`.
+data Sections { settings: [Line], legend: [Line], rows: [Line] }
+
+fn split_sections(lines: [Line]) -> Sections {
+  (above, below) =
+    split_at_heading(lines, "legend:") else fail ChartError.missing_heading("legend:")
+  (entries, drawing) = split_at_heading(below, "chart:") else fail why_no_chart_below_legend(above)
+  if drawing.is_empty() { fail ChartError.no_rows }
+
+  Sections { settings: above, legend: entries, rows: drawing }
+}
+
+fn why_no_chart_below_legend(above_legend: [Line]) -> ChartError {
+  match above_legend.first_where(line => is_heading(line, "chart:")) {
+    some(misplaced) => :in_line(misplaced, :chart_above_legend)
+    none => :missing_heading("chart:")
+  }
+}
+
+fn split_at_heading(lines: [Line], heading: Str) -> ([Line], [Line])? {
+  at = try lines.find_where(line => is_heading(line, heading))
   (lines[..at], lines[at + 1..])
 }
 
 fn is_heading(line: Line, heading: Str) -> Bool {
   unicode.trim(line.text).equals_no_case_ascii(heading)
+}
+
+fn read_legend(lines: [Line]) -> Legend {
+  var key = Legend()
+  for line in lines {
+    key.add(line.text) catch e { fail ChartError.in_line(line, :in_legend(e)) }
+  }
+
+  key
+}
+
+// Numbers the rows from the bottom up. A plain row's number is skipped, unless a line has it.
+fn read_rows(lines: [Line], key: Legend, plain: PlainRows?, first_side: Side) -> List<ChartRow> {
+  var chart_rows = List<ChartRow>()
+  for line in reverse lines {
+    // Only a plain row's number has been skipped so far.
+    invariant is_numbered_upward(chart_rows, plain, first_side)
+
+    next = (chart_rows.last()?.number else 0) + 1
+    is_left_out = would_be_plain(next, plain, first_side) and not rows.is_numbered(line.text, next)
+    number = if is_left_out { next + 1 } else { next }
+    drawn = rows.parse(line.text, number, key) catch e { fail ChartError.in_line(line, :in_row(e)) }
+    chart_rows.push(ChartRow { number, drawn, source: line })
+  }
+
+  chart_rows
 }
 
 data Settings {
@@ -186,6 +206,10 @@ data Settings {
 }
 
 data Edge { width: u16, source: Line }
+
+fn Settings.plain_rows(self) -> PlainRows? {
+  PlainRows { style: try @style, edge: @edge?.width else 0 }
+}
 
 fn read_settings(lines: [Line]) -> Settings {
   var settings = Settings {}
