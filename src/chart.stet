@@ -2,6 +2,7 @@
 import unicode
 import ./legend { Legend, LegendError }
 import ./rows { DrawnRow, RowError }
+import ./stitches { parse_count }
 
 pub table Side | abbreviation: Str {
   right        | "RS"
@@ -107,15 +108,14 @@ pub fn parse(text: Str) -> Chart {
   lines = filled_lines(text)
   sections = split_sections(lines)
   settings = read_settings(sections.settings)
-  first_side = settings.first_side else :right
   plain = settings.plain_rows()
   key = read_legend(sections.legend)
   Chart {
     title: settings.title,
-    first_side,
+    first_side: settings.first_side,
     plain,
     repeat_from: settings.repeat_from,
-    rows: read_rows(sections.rows, key, plain, first_side),
+    rows: read_rows(sections.rows, key, plain, settings.first_side),
   }
 }
 
@@ -199,7 +199,7 @@ fn read_rows(lines: [Line], key: Legend, plain: PlainRows?, first_side: Side) ->
 
 data Settings {
   title: Text? = none,
-  first_side: Side? = none,
+  first_side: Side = :right,
   style: Style? = none,
   edge: Edge? = none,
   repeat_from: RepeatFrom? = none,
@@ -211,10 +211,20 @@ fn Settings.plain_rows(self) -> PlainRows? {
   PlainRows { style: try @style, edge: @edge?.width else 0 }
 }
 
+// Each setting is given only once. Comments are only allowed here, since further down `#` may be a
+// symbol.
 fn read_settings(lines: [Line]) -> Settings {
-  var settings = Settings {}
+  var settings = Settings {}, given = List<Text>()
   for line in lines {
-    if not settings.set(line) { fail ChartError.in_line(line, :bad_setting) }
+    text = unicode.trim(line.text)
+    if text.starts_with("#") { continue }
+
+    (name, some(value)) = text.cut(':') else fail ChartError.in_line(line, :bad_setting)
+    if given.has(name.lower_ascii()) or not settings.set(name, unicode.trim(value), line) {
+      fail ChartError.in_line(line, :bad_setting)
+    }
+
+    given.push(name.lower_ascii())
   }
 
   if settings.style is none and settings.edge is some(edge) {
@@ -224,39 +234,37 @@ fn read_settings(lines: [Line]) -> Settings {
   settings
 }
 
-// Returns false if the line is neither a comment nor a new setting. Comments are only allowed here,
-// since further down `#` may be a symbol.
-fn Settings.set(edit self, source: Line) -> Bool {
-  line = unicode.trim(source.text)
-  if line.starts_with("#") { return true }
-
-  (name, some(rest)) = line.cut(':') else return false
-  value = unicode.trim(rest)
-  match (name.lower_ascii(), value.lower_ascii()) {
-    ("title", _) if @title is none and not value.is_empty() => @title = value
-    ("first row", "right side") if @first_side is none => @first_side = :right
-    ("first row", "wrong side") if @first_side is none => @first_side = :wrong
-    ("plain rows", "stockinette") if @style is none => @style = :stockinette
-    ("plain rows", "garter") if @style is none => @style = :garter
-    ("plain rows", "as set") if @style is none => @style = :as_set
-    ("garter edge", _) if @edge is none and parse_edge(value) is some(width) => @edge = Edge {
+// Returns false if there's no such setting, or if it can't have this value.
+fn Settings.set(edit self, name: Str, value: Str, source: Line) -> Bool {
+  match name.lower_ascii() {
+    "title" if not value.is_empty() => @title = value
+    "first row" if side_named(value.lower_ascii()) is some(side) => @first_side = side
+    "plain rows" if style_named(value.lower_ascii()) is some(style) => @style = style
+    "garter edge" if parse_count(value) is some(width) and width > 0 => @edge = Edge {
       width,
       source,
     }
-    ("repeat from", _)
-      if @repeat_from is none and row_digits(value) is some(digits) => @repeat_from = RepeatFrom {
-        digits,
-        source,
-      }
+    "repeat from" if row_digits(value) is some(digits) => @repeat_from = RepeatFrom {
+      digits,
+      source,
+    }
     else => return false
   }
 
   true
 }
 
-fn parse_edge(digits: Str) -> u16? {
-  width = try u16.of(try digits.parse_digits(10))
-  if width == 0 { none } else { width }
+table side_named(words: Str) -> Side? {
+  "right side" => :right
+  "wrong side" => :wrong
+  _            => none
+}
+
+table style_named(words: Str) -> Style? {
+  "stockinette" => :stockinette
+  "garter"      => :garter
+  "as set"      => :as_set
+  _             => none
 }
 
 // The digits of a whole number from 1 up, without any zeros before them.

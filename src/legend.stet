@@ -1,6 +1,6 @@
 // What each symbol of a chart stands for.
 import unicode
-import ./stitches { Stitch }
+import ./stitches { Stitch, parse_count }
 
 // A symbol spans a column for each character of its drawing.
 pub data Symbol { drawing: Text, meaning: Meaning }
@@ -163,8 +163,6 @@ fn parse_details(parts: [Str]) -> Details {
 
   details
 }
-
-fn parse_count(digits: Str) -> u16? { u16.of(try digits.parse_digits(10)) }
 
 // A stitch that's known needs no counts, but any that are given have to be its own.
 fn name_stitch(name: Str, uses: u16?, makes: u16?) -> Stitch {

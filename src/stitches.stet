@@ -3,6 +3,9 @@
 // One thing to do. It takes `uses` stitches off the left needle, and puts `makes` on the right one.
 pub data Stitch { name: Text, uses: u16, makes: u16 }
 
+// Reads a number of stitches, which is digits alone.
+pub fn parse_count(digits: Str) -> u16? { u16.of(try digits.parse_digits(10)) }
+
 // How often something is worked.
 pub type Times = Int where it >= 1
 
@@ -124,7 +127,7 @@ fn find_cable(name: Str) -> Cable? {
 
   var width: u16 = 0, numbers = List<u16>()
   for strand in strands.split('/') {
-    stitches = try u16.of(try strand.parse_digits(10))
+    stitches = try parse_count(strand)
     if stitches == 0 { return none }
     width = try width.checked_add(stitches)
     numbers.push(stitches)
