@@ -109,9 +109,12 @@ pub fn parse(line: Str, number: Int, legend: Legend) -> DrawnRow {
     result.is_drawn_as(squares_of(line)) and result.is_from(legend) and result.has_stitch()
   }
 
-  // A row that's rightly numbered is accepted if its squares can be read as one at all.
+  // A row is accepted if its squares can be read as one at all, so long as it has no wrong number,
+  // no doubtful mark after its number, and no digit among its squares.
   claim every meant: DrawnRow {
-    if check_numbers(line, number) succeeds
+    if split_margins(line).wrong_number(number) is none
+        and split_margins(line).doubtful_mark() is none
+        and split_margins(line).stray_digit() is none
         and meant.is_drawn_as(squares_of(line))
         and meant.is_from(legend)
         and meant.has_stitch() {
@@ -119,7 +122,11 @@ pub fn parse(line: Str, number: Int, legend: Legend) -> DrawnRow {
     }
   }
 
-  check_numbers(line, number)
+  margins = split_margins(line)
+  if margins.wrong_number(number) is some(written) { fail RowError.misnumbered(written, number) }
+  if margins.doubtful_mark() is some(mark) { fail RowError.mark_after_number(mark, number) }
+  if margins.stray_digit() is some(digit) { fail RowError.unknown_symbol("{Char(digit)}") }
+
   row = divide(squares_in(line), legend)
   if (row.left + row.frame + row.right).all(symbol => symbol.meaning is :placeholder) {
     fail RowError.no_stitches
@@ -130,36 +137,36 @@ pub fn parse(line: Str, number: Int, legend: Legend) -> DrawnRow {
 
 // Whether either margin has this number.
 pub fn is_numbered(line: Str, number: Int) -> Bool {
-  (left_margin, _, right_margin) = split_margins(line)
-  left_margin.parse_digits(10) == number or right_margin.parse_digits(10) == number
+  margins = split_margins(line)
+  margins.left.parse_digits(10) == number or margins.right.parse_digits(10) == number
 }
 
-// Returns the digits at the start of a line, what's between, and the digits at its end.
-fn split_margins(line: Str) -> (Str, Str, Str) {
-  (left_margin, rest) = unicode.split_prefix_where(unicode.trim(line), c => c.is_digit())
-  (squares, right_margin) = unicode.split_suffix_where(rest, c => c.is_digit())
-  (left_margin, squares, right_margin)
+// The digits at the start of a line, what's between, and the digits at its end.
+data Margins { left: Str, between: Str, right: Str }
+
+fn split_margins(line: Str) -> Margins {
+  (left, rest) = unicode.split_prefix_where(unicode.trim(line), c => c.is_digit())
+  (between, right) = unicode.split_suffix_where(rest, c => c.is_digit())
+  Margins { left, between, right }
 }
 
-// The only digits in a line are the row's own number, in its margins. One on the left can't have
-// a mark that may be its punctuation, as in `1. ..--`.
-fn check_numbers(line: Str, number: Int) {
-  (left_margin, squares, right_margin) = split_margins(line)
-  for margin in [left_margin, right_margin] {
-    if not margin.is_empty() and margin.parse_digits(10) != number {
-      fail RowError.misnumbered(margin, number)
-    }
+// The first margin that has a number other than the row's own.
+fn Margins.wrong_number(self, number: Int) -> Str? {
+  for margin in [@left, @right] {
+    if not margin.is_empty() and margin.parse_digits(10) != number { return margin }
   }
 
-  (mark, rest) = unicode.split_prefix_where(squares, c => not c.is_space())
-  if not left_margin.is_empty() and mark is "." | ":" | ")" | "-" and not rest.is_empty() {
-    fail RowError.mark_after_number(mark, number)
-  }
-
-  if squares.bytes.first_where(byte => byte.is_digit()) is some(digit) {
-    fail RowError.unknown_symbol("{Char(digit)}")
-  }
+  none
 }
+
+// A mark that may be the left number's punctuation and not a square, as in `1. ..--`.
+fn Margins.doubtful_mark(self) -> Str? {
+  (mark, rest) = unicode.split_prefix_where(@between, c => not c.is_space())
+  is_doubtful = not @left.is_empty() and mark is "." | ":" | ")" | "-" and not rest.is_empty()
+  if is_doubtful { mark } else { none }
+}
+
+fn Margins.stray_digit(self) -> u8? { @between.bytes.first_where(byte => byte.is_digit()) }
 
 fn squares_in(line: Str) -> Text {
   claim result == squares_of(line)
