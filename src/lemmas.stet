@@ -20,7 +20,7 @@ pub proof fn repeats_multiply<T: Exact>(items: [T], a: Int, b: Int) {
 }
 
 // Two lists with a repeated part are always equal, if they're equal with one repeat and with two.
-pub proof fn two_repeats_settle<T: Exact>(
+pub proof fn repeated_lists_stay_equal<T: Exact>(
   a: [T],
   x: [T],
   b: [T],

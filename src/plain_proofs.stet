@@ -59,7 +59,13 @@ spec fn worked_from(faces: [Face], side: Side) -> [Stitch] {
   }
 }
 
-proof fn reads_in_parts(before: [Face], repeat: [Face], after: [Face], repeats: Times, side: Side) {
+proof fn faces_are_worked_in_parts(
+  before: [Face],
+  repeat: [Face],
+  after: [Face],
+  repeats: Times,
+  side: Side,
+) {
   claim worked_from(before + repeat.repeat(repeats) + after, side) == match side {
     :right => worked_from(before, side)
       + worked_from(repeat, side).repeat(repeats)

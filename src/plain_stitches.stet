@@ -44,7 +44,7 @@ fn work_above(below: WorkedRow, setting: PlainRows, side: Side) -> WorkedRow {
   start = counts.made_by(below.before)
   end = start + counts.made_by(below.repeat)
   (before, repeat, after) = (faces[..start], faces[start..end], faces[end..])
-  row = read_faces(before, repeat, after, side)
+  row = work_faces(before, repeat, after, side)
 
   prove faces == before + repeat + after
   prove every repeats: Times {
@@ -88,35 +88,35 @@ table face_above(style: Style, below: Face) -> Face {
 }
 
 // The faces run from right to left, as the right side is worked.
-fn read_faces(before: [Face], repeat: [Face], after: [Face], side: Side) -> WorkedRow {
+fn work_faces(before: [Face], repeat: [Face], after: [Face], side: Side) -> WorkedRow {
   claim result.repeat.size == repeat.size
   claim every repeats: Times {
     result.in_full(repeats) == worked_from(before + repeat.repeat(repeats) + after, side)
   } by {
-    reads_in_parts(before, repeat, after, repeats, side)
+    faces_are_worked_in_parts(before, repeat, after, repeats, side)
   }
 
   match side {
     :right => WorkedRow {
-      before: from_front(before),
-      repeat: from_front(repeat),
-      after: from_front(after),
+      before: work_right_side(before),
+      repeat: work_right_side(repeat),
+      after: work_right_side(after),
     }
     :wrong => WorkedRow {
-      before: from_back(after),
-      repeat: from_back(repeat),
-      after: from_back(before),
+      before: work_wrong_side(after),
+      repeat: work_wrong_side(repeat),
+      after: work_wrong_side(before),
     }
   }
 }
 
-fn from_front(faces: [Face]) -> List<Stitch> {
+fn work_right_side(faces: [Face]) -> List<Stitch> {
   claim result == worked_from(faces, :right)
 
   faces.map(face => face.front.stitch())
 }
 
-fn from_back(faces: [Face]) -> List<Stitch> {
+fn work_wrong_side(faces: [Face]) -> List<Stitch> {
   claim result == worked_from(faces, :wrong)
 
   faces.reversed().map(face => face.back.stitch())
@@ -132,7 +132,7 @@ pub spec fn is_same_from_both_sides(row: WorkedRow) -> Bool {
 pub fn is_reversible(row: WorkedRow) -> Bool {
   claim result == is_same_from_both_sides(row)
 
-  turned = read_faces(
+  turned = work_faces(
     faces_left_by(row.before),
     faces_left_by(row.repeat),
     faces_left_by(row.after),

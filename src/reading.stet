@@ -16,7 +16,7 @@ pub spec fn WorkedRow.in_full(self, repeats: Times) -> [Stitch] {
 pub fn WorkedRow.is_worked_like(self, other: WorkedRow) -> Bool {
   claim result == every repeats: Times { @in_full(repeats) == other.in_full(repeats) }
 
-  proof two_sizes_settle(self, other)
+  proof rows_stay_alike(self, other)
   @copied_out(1) == other.copied_out(1) and @copied_out(2) == other.copied_out(2)
 }
 
@@ -31,11 +31,11 @@ pub spec fn drawn_in_full(row: DrawnRow, repeats: Times) -> [Symbol] {
   row.left + row.frame.repeat(repeats) + row.right
 }
 
-pub spec fn from_front(symbol: Symbol) -> Stitch? {
+pub spec fn right_side_stitch(symbol: Symbol) -> Stitch? {
   if symbol.meaning is :stitch(front, _) { front } else { none }
 }
 
-pub spec fn from_back(symbol: Symbol) -> Stitch? {
+pub spec fn wrong_side_stitch(symbol: Symbol) -> Stitch? {
   if symbol.meaning is :stitch(front, some(name)) { Stitch { ..front, name } } else { none }
 }
 
@@ -44,8 +44,8 @@ pub spec fn from_back(symbol: Symbol) -> Stitch? {
 pub spec fn shows(worked: WorkedRow, row: DrawnRow, side: Side) -> Bool {
   every repeats: Times {
     worked.in_full(repeats) == match side {
-      :right => drawn_in_full(row, repeats).reversed().filter_map(from_front)
-      :wrong => drawn_in_full(row, repeats).filter_map(from_back)
+      :right => drawn_in_full(row, repeats).reversed().filter_map(right_side_stitch)
+      :wrong => drawn_in_full(row, repeats).filter_map(wrong_side_stitch)
     }
   }
 }
@@ -58,7 +58,7 @@ pub fn read_row(row: DrawnRow, side: Side) -> WorkedRow {
     == (side == :wrong
       and (row.left + row.frame + row.right).any(symbol => symbol.meaning is :stitch(_, none)))
 
-  proof reads_in_parts(row)
+  proof symbols_are_read_in_parts(row)
   match side {
     :right => WorkedRow {
       before: read_front(row.right),
@@ -77,8 +77,8 @@ pub fn read_row(row: DrawnRow, side: Side) -> WorkedRow {
 pub spec fn is_same_from_both_sides(row: DrawnRow) -> Bool {
   not (row.left + row.frame + row.right).any(symbol => symbol.meaning is :stitch(_, none))
     and every repeats: Times {
-      drawn_in_full(row, repeats).reversed().filter_map(from_front)
-        == drawn_in_full(row, repeats).filter_map(from_back)
+      drawn_in_full(row, repeats).reversed().filter_map(right_side_stitch)
+        == drawn_in_full(row, repeats).filter_map(wrong_side_stitch)
     }
 }
 
@@ -89,7 +89,7 @@ pub fn is_reversible(row: DrawnRow) -> Bool {
 }
 
 fn read_front(symbols: [Symbol]) -> List<Stitch> {
-  claim result == symbols.reversed().filter_map(from_front)
+  claim result == symbols.reversed().filter_map(right_side_stitch)
 
   symbols.reversed().filter_map(symbol => match symbol.meaning {
     :placeholder => none
@@ -98,7 +98,7 @@ fn read_front(symbols: [Symbol]) -> List<Stitch> {
 }
 
 fn read_back(symbols: [Symbol]) -> List<Stitch> {
-  claim if succeeds { result == symbols.filter_map(from_back) }
+  claim if succeeds { result == symbols.filter_map(wrong_side_stitch) }
   claim fails == symbols.any(symbol => symbol.meaning is :stitch(_, none))
 
   var worked = List<Stitch>()
@@ -114,12 +114,12 @@ fn read_back(symbols: [Symbol]) -> List<Stitch> {
 }
 
 // Reading a row's three parts is the same as reading the whole row with its frame copied out.
-proof fn reads_in_parts(row: DrawnRow) {
+proof fn symbols_are_read_in_parts(row: DrawnRow) {
   claim every repeats: Times {
-    drawn_in_full(row, repeats).reversed().filter_map(from_front)
-      == row.right.reversed().filter_map(from_front)
-        + row.frame.reversed().filter_map(from_front).repeat(repeats)
-        + row.left.reversed().filter_map(from_front)
+    drawn_in_full(row, repeats).reversed().filter_map(right_side_stitch)
+      == row.right.reversed().filter_map(right_side_stitch)
+        + row.frame.reversed().filter_map(right_side_stitch).repeat(repeats)
+        + row.left.reversed().filter_map(right_side_stitch)
   } by {
     // Read backward, the right edge comes first.
     reversed_join(row.left + row.frame.repeat(repeats), row.right)
@@ -129,21 +129,22 @@ proof fn reads_in_parts(row: DrawnRow) {
       row.frame.reversed(),
       repeats,
       row.left.reversed(),
-      from_front,
+      right_side_stitch,
     )
   }
 
   claim every repeats: Times {
-    drawn_in_full(row, repeats).filter_map(from_back)
-      == row.left.filter_map(from_back)
-        + row.frame.filter_map(from_back).repeat(repeats)
-        + row.right.filter_map(from_back)
+    drawn_in_full(row, repeats).filter_map(wrong_side_stitch)
+      == row.left.filter_map(wrong_side_stitch)
+        + row.frame.filter_map(wrong_side_stitch).repeat(repeats)
+        + row.right.filter_map(wrong_side_stitch)
   } by {
-    lemmas.filter_map_parts(row.left, row.frame, repeats, row.right, from_back)
+    lemmas.filter_map_parts(row.left, row.frame, repeats, row.right, wrong_side_stitch)
   }
 }
 
-proof fn two_sizes_settle(a: WorkedRow, b: WorkedRow) {
+// Two rows that are worked alike at one repeat and at two are worked alike at every size.
+proof fn rows_stay_alike(a: WorkedRow, b: WorkedRow) {
   claim every repeats: Times {
     if a.in_full(1) == b.in_full(1) and a.in_full(2) == b.in_full(2) {
       a.in_full(repeats) == b.in_full(repeats)
@@ -151,9 +152,13 @@ proof fn two_sizes_settle(a: WorkedRow, b: WorkedRow) {
   } by {
     if a.in_full(1) == b.in_full(1) and a.in_full(2) == b.in_full(2) {
       if a.before.size <= b.before.size {
-        lemmas.two_repeats_settle(a.before, a.repeat, a.after, b.before, b.repeat, b.after, repeats)
+        lemmas.repeated_lists_stay_equal(
+          a.before, a.repeat, a.after, b.before, b.repeat, b.after, repeats,
+        )
       } else {
-        lemmas.two_repeats_settle(b.before, b.repeat, b.after, a.before, a.repeat, a.after, repeats)
+        lemmas.repeated_lists_stay_equal(
+          b.before, b.repeat, b.after, a.before, a.repeat, a.after, repeats,
+        )
       }
     }
   }

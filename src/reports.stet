@@ -103,11 +103,11 @@ fn mismatch_text(file: Str, method: Method, mismatch: Mismatch) -> Text {
 
 fn comparison_text(method: Method, number: Str, used: Count, previous: Int, left: Count) -> Text {
   is_framed = used.per_repeat > 0 or left.per_repeat > 0
-  "{method.row} {number} uses {count_text(used, is_framed)}, "
-    + "but {method.row} {previous} leaves {count_text(left, is_framed)}"
+  "{method.row} {number} uses {itemized_count_text(used, is_framed)}, "
+    + "but {method.row} {previous} leaves {itemized_count_text(left, is_framed)}"
 }
 
-fn count_text(count: Count, is_framed: Bool) -> Text {
+fn itemized_count_text(count: Count, is_framed: Bool) -> Text {
   if not is_framed { return stitch_count(count.edges) }
   "{stitch_count(count.per_repeat)} in the frame and {count.edges} outside it"
 }

@@ -29,8 +29,8 @@ pub fn write(title: Text?, knitted: Pattern, sizing: Sizing) -> Text {
     // A short row is quicker to read again than to look up.
     is_referred = first < index and text.size > longest_restated_row
     page += "{label(index + 1, row, knitted.method)}: {if is_referred { reference } else { text }}."
-    made = count_text(counts.makes(row.worked), sizing)
-    if made != count_text(counts.uses(row.worked), sizing) { page += " ({made})" }
+    made = sized_count_text(counts.makes(row.worked), sizing)
+    if made != sized_count_text(counts.uses(row.worked), sizing) { page += " ({made})" }
     page += "\n"
   }
 
@@ -47,12 +47,12 @@ fn closing_line(first: Int, last: Int, method: Method) -> Text {
 }
 
 fn cast_on_text(count: Count, sizing: Sizing) -> Text {
-  text = count_text(count, sizing)
+  text = sized_count_text(count, sizing)
   if sizing is not :every_size or count.per_repeat <= 1 { return text }
   "{text} ({count.at(1)}, {count.at(2)}, {count.at(3)}, ...)"
 }
 
-fn count_text(count: Count, sizing: Sizing) -> Text {
+fn sized_count_text(count: Count, sizing: Sizing) -> Text {
   match sizing {
     :every_size => multiple_text(count)
     :repeats(repeats) => stitch_count(count.at(repeats))
