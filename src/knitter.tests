@@ -102,6 +102,10 @@ fn without_frame(row: Row) -> Row {
 
 pub fn has_stitch(squares: [Square]) -> Bool { squares.any(square => square != :blank) }
 
+pub fn uses_no_stitches(row: Row) -> Bool {
+  (row.left + row.frame + row.right).all(square => square.uses == 0)
+}
+
 // Draws up to four copies of the motif, as far as they fit, and then knits the stitches left over.
 fn fill(motif: [Pick], width: Int) -> List<Square> {
   var squares = List<Square>(), left = width
@@ -184,7 +188,7 @@ pub fn complaints(rows: [Row], last_line: Int, word: Str) -> List<Text> {
   }
 
   first = rows[0]
-  if found.is_empty() and (first.left + first.frame + first.right).all(square => square.uses == 0) {
+  if found.is_empty() and uses_no_stitches(first) {
     found.push(
       "f:{last_line}: {word} 1 uses no stitches: leave the cast-on out of the chart, "
         + "and start with the first row that's worked\n  {row_line(first, 1)}"

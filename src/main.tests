@@ -3,6 +3,7 @@ import server/scenarios { CommandResult, run_command, start_command, write_file 
 import ./copyist { Kind, Plan }
 import ./knitter { Row, Square, Sketch }
 import ./repeater { Piece }
+import ./samples { key, stockinette, top_line }
 
 const lace = """
   title: Little lace
@@ -206,11 +207,9 @@ test "a row that changes the count says what it leaves" with scenarios {
   })
 }
 
-const edging_key = "legend:\n. = k\nb = BO\nc = CO\nO = yo\nx = no stitch\nchart:\n"
-
 test "a page says how to count a bind-off that a stitch follows" with scenarios {
   with_tool(() => {
-    write_file("band.chart", "title: Buttonhole\n{edging_key}......\n..cc..\n..bb..\n")
+    write_file("band.chart", "title: Buttonhole\n{key}......\n..cc..\n..bb..\n")
     expect run_command("band.chart") == printed("""
       Buttonhole
 
@@ -220,14 +219,14 @@ test "a page says how to count a bind-off that a stitch follows" with scenarios 
       Row 2 (WS): p2, CO2, p2. (6 sts)
       Row 3 (RS): k6.
       """)
-    expect run_command("", input: "{edging_key}xx....\nbb....\n......\n") == printed("""
+    expect run_command("", input: "{key}xx....\nbb....\n......\n") == printed("""
       Note: BO counts only the sts bound off. The st left on the right needle is counted in the sts that follow.
       Cast on 6 sts.
       Row 1 (RS): k6.
       Row 2 (WS): BO2, p4. (4 sts)
       Row 3 (RS): k4.
       """)
-    expect run_command("--circular", input: "{edging_key}|bb...|\n") == printed("""
+    expect run_command("--circular", input: "{key}|bb...|\n") == printed("""
       Note: BO counts only the sts bound off. The st left on the right needle is counted in the sts that follow.
       Cast on a multiple of 5 sts (5, 10, 15, ...).
       Join to work in the round.
@@ -238,7 +237,7 @@ test "a page says how to count a bind-off that a stitch follows" with scenarios 
 
 test "a row that only ends by binding off needs no note" with scenarios {
   with_tool(() => {
-    expect run_command("", input: "{edging_key}xxbbbb\nbb....\n") == printed("""
+    expect run_command("", input: "{key}xxbbbb\nbb....\n") == printed("""
       Cast on 6 sts.
       Row 1 (RS): k4, BO2. (4 sts)
       Row 2 (WS): BO4. (0 sts)
@@ -248,7 +247,7 @@ test "a row that only ends by binding off needs no note" with scenarios {
 
 test "a round that binds off every stitch needs no note" with scenarios {
   with_tool(() => {
-    expect run_command("--circular", input: "{edging_key}|bb|b\n|..|.\n") == printed("""
+    expect run_command("--circular", input: "{key}|bb|b\n|..|.\n") == printed("""
       Cast on a multiple of 2 sts plus 1 (3, 5, 7, ...).
       Join to work in the round.
       Rnd 1: k to end.
@@ -259,15 +258,14 @@ test "a round that binds off every stitch needs no note" with scenarios {
 
 test "a round that ends by binding off needs the note, even if it's the last" with scenarios {
   with_tool(() => {
-    expect run_command("--circular", input: "plain rows: stockinette\n{edging_key}bb......\n")
-      == printed("""
-        Note: BO counts only the sts bound off. The st left on the right needle is counted in the sts that follow.
-        Cast on 8 sts.
-        Join to work in the round.
-        Rnd 1: k6, BO2. (6 sts)
-        Rnd 2: k6.
-        """)
-    expect run_command("--circular --repeats 1", input: "{edging_key}|bb...|\n") == printed("""
+    expect run_command("--circular", input: "{stockinette}\n{key}bb......\n") == printed("""
+      Note: BO counts only the sts bound off. The st left on the right needle is counted in the sts that follow.
+      Cast on 8 sts.
+      Join to work in the round.
+      Rnd 1: k6, BO2. (6 sts)
+      Rnd 2: k6.
+      """)
+    expect run_command("--circular --repeats 1", input: "{key}|bb...|\n") == printed("""
       Note: BO counts only the sts bound off. The st left on the right needle is counted in the sts that follow.
       Cast on 5 sts.
       Join to work in the round.
@@ -302,21 +300,21 @@ const no_cast_on = "uses no stitches: leave the cast-on out of the chart, and st
 test "a chart that draws its own cast-on is refused, whatever the size" with scenarios {
   with_tool(() => {
     size = each("", "--repeats 1", "--repeats 3", "--width 4")
-    expect run_command("--circular {size}", input: "{edging_key}....\ncccc\n")
-      == refused("stdin:9: round 1 {no_cast_on}\n  cccc")
-    expect run_command(size, input: "{edging_key}.|..|.\nO|OO|O\n")
-      == refused("stdin:9: row 1 {no_cast_on}\n  O|OO|O")
+    expect run_command("--circular {size}", input: "{key}....\ncccc\n")
+      == refused("stdin:{top_line + 1}: round 1 {no_cast_on}\n  cccc")
+    expect run_command(size, input: "{key}.|..|.\nO|OO|O\n")
+      == refused("stdin:{top_line + 1}: row 1 {no_cast_on}\n  O|OO|O")
   })
 }
 
 test "one stitch is enough for row 1, and a later row needs none" with scenarios {
   with_tool(() => {
-    expect run_command("--repeats 3", input: "{edging_key}.|..|.\n.|cc|.\n") == printed("""
+    expect run_command("--repeats 3", input: "{key}.|..|.\n.|cc|.\n") == printed("""
       Cast on 2 sts.
       Row 1 (RS): k1, CO6, k1. (8 sts)
       Row 2 (WS): p8.
       """)
-    expect run_command("", input: "{edging_key}cc\nb\n") == printed("""
+    expect run_command("", input: "{key}cc\nb\n") == printed("""
       Cast on 1 st.
       Row 1 (RS): BO1. (0 sts)
       Row 2 (WS): CO2. (2 sts)
@@ -326,23 +324,20 @@ test "one stitch is enough for row 1, and a later row needs none" with scenarios
 
 test "a chart's other faults are reported before its cast-on" with scenarios {
   with_tool(() => {
-    expect run_command("", input: "{edging_key}.?\ncc\n")
-      == refused("stdin:8: `?` isn't in the legend\n  .?")
+    expect run_command("", input: "{key}.?\ncc\n")
+      == refused("stdin:{top_line}: `?` isn't in the legend\n  .?")
     expect run_command("", input: "legend:\nc = CO\n^ = sk2p\nchart:\n^\nccc\n").stderr
       .starts_with("stdin:5: row 2 is worked from the wrong side")
-    expect run_command("", input: "{edging_key}...\ncc\n")
-      == refused("stdin:8: row 2 uses 3 sts, but row 1 leaves 2 sts\n  ...\n  cc")
+    expect run_command("", input: "{key}...\ncc\n")
+      == refused("stdin:{top_line}: row 2 uses 3 sts, but row 1 leaves 2 sts\n  ...\n  cc")
   })
 }
-
-const lace_key =
-  "legend:\n. = k\n- = p\nO = yo\n/ = k2tog\n\\ = ssk\nA = sk2p\nx = no stitch\nchart:\n"
 
 test "the page has the plain rows that the chart leaves out" with scenarios {
   with_tool(() => {
     expect run_command(
       "--circular --width 24",
-      input: "plain rows: garter\n{lace_key}| x/.. |\n| O/.. |\n",
+      input: "plain rows: garter\n{key}| x/.. |\n| O/.. |\n",
     )
       == printed("""
         Cast on 24 sts.
@@ -405,10 +400,10 @@ test "rows as set follow the cables, increases and decreases below them" with sc
 
 test "a garter edge in the frame is refused, before the size is" with scenarios {
   with_tool(() => {
-    text = "plain rows: stockinette\ngarter edge: 3\n{lace_key}... | O/.. | ..\n"
+    text = "plain rows: stockinette\ngarter edge: 3\n{key}... | O/.. | ..\n"
     expect run_command("--circular {each("", "--repeats 1", "--width 1")}", input: text)
       == refused("""
-        stdin:12: round 2 has its garter edge in the frame: draw it, with its number
+        stdin:{top_line + 2}: round 2 has its garter edge in the frame: draw it, with its number
           ... | O/.. | ..
         """)
   })
@@ -417,45 +412,43 @@ test "a garter edge in the frame is refused, before the size is" with scenarios 
 test "a row that would be plain can be drawn, with its number" with scenarios {
   with_tool(() => {
     rows = ". | .... | .\n2 . | .-.. | .\n. | /OO\\ | .\n"
-    expect run_command("--repeats 3", input: "plain rows: stockinette\n{lace_key}{rows}")
-      == printed("""
-        Cast on 14 sts.
-        Row 1 (RS): k1, [ssk, (yo) twice, k2tog] 3 times, k1.
-        Row 2 (WS): p1, [p1, k1, p2] 3 times, p1.
-        Row 3 (RS): k14.
-        Row 4 (WS): p14.
-        """)
+    expect run_command("--repeats 3", input: "{stockinette}\n{key}{rows}") == printed("""
+      Cast on 14 sts.
+      Row 1 (RS): k1, [ssk, (yo) twice, k2tog] 3 times, k1.
+      Row 2 (WS): p1, [p1, k1, p2] 3 times, p1.
+      Row 3 (RS): k14.
+      Row 4 (WS): p14.
+      """)
   })
 }
 
 test "a double yo is refused below a plain row, even if this size has none" with scenarios {
   with_tool(() => {
     size = each("--repeats 1", "", "--width 8")
-    expect run_command(size, input: "plain rows: stockinette\n{lace_key}. | O / . \\ O | .\n")
-      == refused("""
-        stdin:11: row 2 has to work into a double yo: draw it, with its number
-          . | O / . \\ O | .
-        """)
+    expect run_command(size, input: "{stockinette}\n{key}. | O / . \\ O | .\n") == refused("""
+      stdin:{top_line + 1}: row 2 has to work into a double yo: draw it, with its number
+        . | O / . \\ O | .
+      """)
   })
 }
-
-const yarn_key =
-  "plain rows: stockinette\nlegend:\n. = k\n/ = k2tog\n\\ = ssk\nO = yo\nc = cast on\n"
-    + "W = yfwd, uses 0, makes 1\nD = yo twice, uses 0, makes 2\nm = pm, uses 0, makes 0\nchart:\n"
 
 test "a double yo is refused by any name, and with a marker in it" with scenarios {
   with_tool(() => {
     problem = "has to work into a double yo: draw it, with its number"
     row = each("./WW\\.", "./D\\.", "./OmO\\.", "./WmO\\.")
-    expect run_command("", input: yarn_key + row) == refused("stdin:12: row 2 {problem}\n  {row}")
-    expect run_command("--circular --width 16", input: "{yarn_key}|/D\\|")
-      == refused("stdin:12: round 2 {problem}\n  |/D\\|")
+    expect run_command("", input: "{stockinette}\n{key}{row}")
+      == refused("stdin:{top_line + 1}: row 2 {problem}\n  {row}")
+    expect run_command("--circular --width 16", input: "{stockinette}\n{key}|/D\\|")
+      == refused("stdin:{top_line + 1}: round 2 {problem}\n  |/D\\|")
   })
 }
 
 test "markers don't part the last round's yo from the one that starts the repeat" with scenarios {
   with_tool(() => {
-    expect run_command("--circular", input: "repeat from: 1\n{yarn_key}mO./ 4\n... 3\n/.Wm 1\n")
+    expect run_command(
+      "--circular",
+      input: "repeat from: 1\n{stockinette}\n{key}mO./ 4\n... 3\n/.Wm 1\n",
+    )
       == refused("""
         stdin:1: can't repeat from round 1: round 2 has to work into a double yo: draw it, with its number
           repeat from: 1
@@ -465,7 +458,7 @@ test "markers don't part the last round's yo from the one that starts the repeat
 
 test "one yarn over isn't double, and a cast-on isn't one at all" with scenarios {
   with_tool(() => {
-    expect run_command("", input: "{yarn_key}.W/m.cc.\n") == printed("""
+    expect run_command("", input: "{stockinette}\n{key}.W/m.CC.\n") == printed("""
       Cast on 5 sts.
       Row 1 (RS): k1, CO2, k1, pm, k2tog, yfwd, k1. (7 sts)
       Row 2 (WS): p7.
@@ -475,8 +468,9 @@ test "one yarn over isn't double, and a cast-on isn't one at all" with scenarios
 
 test "a mismatch across a plain row shows the two drawn rows" with scenarios {
   with_tool(() => {
-    expect run_command("", input: "plain rows: stockinette\n{lace_key}.O/.. 3\n..O/.. 1\n")
-      == refused("stdin:11: row 3 uses 5 sts, but row 1 leaves 6 sts\n  .O/.. 3\n  ..O/.. 1")
+    expect run_command("", input: "{stockinette}\n{key}.O/.. 3\n..O/.. 1\n") == refused(
+      "stdin:{top_line + 1}: row 3 uses 5 sts, but row 1 leaves 6 sts\n  .O/.. 3\n  ..O/.. 1"
+    )
   })
 }
 
@@ -581,15 +575,16 @@ test "a row to repeat from has to be on the page, whatever the size" with scenar
 
 test "a plain row that can't be written is reported before the row to repeat from" with scenarios {
   with_tool(() => {
-    expect run_command("", input: "repeat from: 9\nplain rows: garter\n{lace_key}.OO.\n")
-      == refused("stdin:12: row 2 has to work into a double yo: draw it, with its number\n  .OO.")
+    expect run_command("", input: "repeat from: 9\nplain rows: garter\n{key}.OO.\n") == refused(
+      "stdin:{top_line + 2}: row 2 has to work into a double yo: draw it, with its number\n  .OO."
+    )
   })
 }
 
 test "a repeat that would leave stitches over is refused, whatever the size" with scenarios {
   with_tool(() => {
     size = each("", "--repeats 1", "--width 6", "--width 5")
-    expect run_command(size, input: "repeat from: 1\nplain rows: garter\n{lace_key}.O|..|O.\n")
+    expect run_command(size, input: "repeat from: 1\nplain rows: garter\n{key}.O|..|O.\n")
       == refused("""
         stdin:1: can't repeat from row 1: row 1 uses 2 sts in the frame and 2 outside it, but row 2 leaves 2 sts in the frame and 4 outside it
           repeat from: 1
@@ -737,7 +732,7 @@ fn outcome(text: Str, method: Method, request: Request?) -> Text {
 
 // The short chart has to give the words that the full one does, or the model's refusal.
 fn check_plain_rows(drawn: [Row], plan: Plan) {
-  if (drawn[0].left + drawn[0].frame + drawn[0].right).all(square => square.uses == 0) { return }
+  if knitter.uses_no_stitches(drawn[0]) { return }
 
   short = copyist.copy_out(drawn, plan)
   full = knitter.chart_text(short.rows, plan.starts_on_wrong_side)
@@ -843,7 +838,7 @@ fn check_repeats(text: Str, piece: Piece) {
 
 // The rows are tried as a whole chart, and with plain rows between them.
 fn check_repeats_of(rows: [Row], plan: Plan) {
-  if (rows[0].left + rows[0].frame + rows[0].right).all(square => square.uses == 0) { return }
+  if knitter.uses_no_stitches(rows[0]) { return }
 
   piece = Piece {
     rows,

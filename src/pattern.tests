@@ -1,11 +1,5 @@
 import ./counts { Count }
-
-const key = "legend:\n. = k\nO = yo\n/ = k2tog\nx = no stitch\n<> = 1/1 RC\nchart:\n"
-
-// The rows are listed from row 1 up.
-fn pattern_of(rows: [Text], method: Method = :flat, settings: Str = "") -> Pattern {
-  follow(chart.parse(settings + key + rows.reversed().join("\n")), method)
-}
+import ./samples { pattern_of }
 
 // Returns the number of each row that doesn't fit, with what it uses and what's left for it.
 fn mismatches_in(rows: [Text]) -> List<(Int, Count, Count)> {
@@ -20,7 +14,7 @@ fn count(edges: Size, per_repeat: Size) -> Count { Count { edges, per_repeat } }
 
 test "flat work is turned after each row, and circular work never is" {
   rows: List<Text> = [".", ".", "."]
-  turned = "first row: wrong side\n"
+  turned = "first row: wrong side"
   expect pattern_of(rows).rows.map(row => row.side) == [:right, :wrong, :right]
   expect pattern_of(rows, :flat, turned).rows.map(row => row.side) == [:wrong, :right, :wrong]
   expect pattern_of(rows, :circular, turned).rows.all(row => row.side == :right)
@@ -30,7 +24,7 @@ test "a cable can be in any round, but only in a right-side row" {
   expect pattern_of(["<>", "<>"], :circular) succeeds
   expect pattern_of(["<>", "<>"]) fails :no_wrong_side(Unworkable {
     number: 2,
-    source: Line { number: 8, .. },
+    source: Line { number: samples.top_line, .. },
     ..,
   })
 }

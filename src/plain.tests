@@ -1,25 +1,5 @@
-import ./pattern { PatternError }
-import ./pattern_rows { Method }
-import ./reports
-import ./writing
-
-const key =
-  "legend:\n. = k\n- = p\nO = yo\n/ = k2tog\nV = kfb\nb = BO\nc = CO\nx = no stitch\nchart:\n"
-
-// The page's rows for two repeats, or the refusal's words. The chart's rows are listed from row 1
-// up.
-fn written(settings: Str, rows: [Text], method: Method = :flat) -> Text {
-  charted = chart.parse("{settings}\n{key}{rows.reversed().join("\n")}")
-  knitted = pattern.follow(charted, method) catch PatternError(error) {
-    (_, some(message)) = reports.pattern_error("f", method, error).cut(' ') else panic("no place")
-    return message
-  }
-
-  page = writing.write(none, knitted, :repeats(2))
-  page.lines().filter(line => line.starts_with("R")).join("\n")
-}
-
-const stockinette = "plain rows: stockinette"
+import ./pattern
+import ./samples { stockinette, written }
 
 test "a plain row has a stitch for each that the row below leaves" {
   expect written(stockinette, ["V | x O . | /"])

@@ -1,22 +1,4 @@
-import ./pattern { PatternError }
-import ./pattern_rows { Method }
-import ./reports
-import ./writing
-
-const key =
-  "legend:\n. = k\n- = p\nO = yo\n/ = k2tog\nb = BO\nc = CO\nx = no stitch\n<> = 1/1 RC\nchart:\n"
-
-// The page's last line, or the refusal's words. The chart's rows are listed from row 1 up.
-fn ending(first: Int, rows: [Text], method: Method = :flat, settings: Str = "") -> Text {
-  charted = chart.parse("repeat from: {first}\n{settings}\n{key}{rows.reversed().join("\n")}")
-  knitted = pattern.follow(charted, method) catch PatternError(error) {
-    return reports.pattern_error("f", method, error).lines()[0].trim_prefix("f:1: ")
-  }
-
-  writing.write(none, knitted, :repeats(2)).lines().last() else panic("the page is empty")
-}
-
-const stockinette = "plain rows: stockinette"
+import ./samples { ending, stockinette }
 
 test "the first row to repeat has to use what the last one leaves" {
   expect ending(1, ["..O.", "...."])

@@ -1,11 +1,7 @@
-import ./chart
-
-fn pattern_of(rows: Str) -> Pattern {
-  pattern.follow(chart.parse("legend:\n. = k\nO = yo\nx = no stitch\nchart:\n{rows}"), :flat)
-}
+import ./samples { pattern_of }
 
 test "a width is the edges and one or more repeats" {
-  knitted = pattern_of(". x | . . O . . | . .")
+  knitted = pattern_of([". x | . . O . . | . ."])
   expect repeats_for(knitted, :width(7)) == 1
   expect repeats_for(knitted, :width(43)) == 10
   expect repeats_for(knitted, :width(each(1, 3, 6, 8, 42))) fails :misfit(_, _)
@@ -13,21 +9,21 @@ test "a width is the edges and one or more repeats" {
 }
 
 test "a chart with no frame has one size" {
-  knitted = pattern_of(". . .")
+  knitted = pattern_of([". . ."])
   expect repeats_for(knitted, each(Request.width(3), Request.repeats(1))) == 1
   expect repeats_for(knitted, each(Request.width(6), Request.repeats(2))) fails :no_frame(3)
 }
 
 test "a width can't size a frame that starts from nothing" {
-  knitted = pattern_of(". | O | .\n. | x | .")
+  knitted = pattern_of([". | x | .", ". | O | ."])
   expect repeats_for(knitted, :width(2)) fails :needs_repeats
   expect repeats_for(knitted, :repeats(4)) == 4
 }
 
 test "a chart is written for every size if the needles show when each repeat ends" {
-  expect choose(pattern_of(". | . O | ."), none) == :every_size
-  expect choose(pattern_of(". | x | ."), none) == :repeats(1)
-  expect choose(pattern_of(". | O | ."), none) fails :needs_size(_, _)
+  expect choose(pattern_of([". | . O | ."]), none) == :every_size
+  expect choose(pattern_of([". | x | ."]), none) == :repeats(1)
+  expect choose(pattern_of([". | O | ."]), none) fails :needs_size(_, _)
 }
 
 test nearest_widths {
