@@ -41,7 +41,7 @@ table Failure | exit_code: u8 {
   output_lost | 3
 }
 
-fn main() -> u8 {
+pub fn main() -> u8 {
   options = cli.read<Options>("knit") catch e { return cli.report(e) }
   file = options.chart?.file()
   bytes = io.reader_or_stdin(file?.path()).read_all() catch e {
@@ -66,7 +66,7 @@ fn main() -> u8 {
   0
 }
 
-fn write_out(text: Str, method: Method, request: Request?) -> Text {
+pub fn write_out(text: Str, method: Method, request: Request?) -> Text {
   charted = chart.parse(text)
   knitted = pattern.follow(charted, method)
   writing.write(charted.title, knitted, sizes.choose(knitted, request))
