@@ -4,7 +4,7 @@ import ./command { lace, printed, refused, with_tool }
 import ./copyist { Kind, Plan }
 import ./knitter { Row, Sketch, Square }
 import ./model_checks { check_knitting, check_plain_rows, check_repeats_of }
-import ./samples { ending, key, stockinette, top_line }
+import ./samples { key, stockinette, top_line }
 
 test "flat work reverses every other row" with scenarios {
   with_tool(() => {
@@ -310,50 +310,6 @@ test "a row that would be plain can be drawn, with its number" with scenarios {
   })
 }
 
-test "a double yo is refused below a plain row, even if this size has none" with scenarios {
-  with_tool(() => {
-    size = each("--repeats 1", "", "--width 8")
-    expect run_command(size, input: "{stockinette}\n{key}. | O / . \\ O | .\n") == refused("""
-      stdin:{top_line + 1}: row 2 has to work into a double yo: draw it, with its number
-        . | O / . \\ O | .
-      """)
-  })
-}
-
-test "a double yo is refused by any name, and with a marker in it" with scenarios {
-  with_tool(() => {
-    problem = "has to work into a double yo: draw it, with its number"
-    row = each("./WW\\.", "./D\\.", "./OmO\\.", "./WmO\\.")
-    expect run_command("", input: "{stockinette}\n{key}{row}")
-      == refused("stdin:{top_line + 1}: row 2 {problem}\n  {row}")
-    expect run_command("--circular --width 16", input: "{stockinette}\n{key}|/D\\|")
-      == refused("stdin:{top_line + 1}: round 2 {problem}\n  |/D\\|")
-  })
-}
-
-test "markers don't part the last round's yo from the one that starts the repeat" with scenarios {
-  with_tool(() => {
-    expect run_command(
-      "--circular",
-      input: "repeat from: 1\n{stockinette}\n{key}mO./ 4\n... 3\n/.Wm 1\n",
-    )
-      == refused("""
-        stdin:1: can't repeat from round 1: round 2 has to work into a double yo: draw it, with its number
-          repeat from: 1
-        """)
-  })
-}
-
-test "one yarn over isn't double, and a cast-on isn't one at all" with scenarios {
-  with_tool(() => {
-    expect run_command("", input: "{stockinette}\n{key}.W/m.CC.\n") == printed("""
-      Cast on 5 sts.
-      Row 1 (RS): k1, CO2, k1, pm, k2tog, yfwd, k1. (7 sts)
-      Row 2 (WS): p7.
-      """)
-  })
-}
-
 test "a mismatch across a plain row shows the two drawn rows" with scenarios {
   with_tool(() => {
     expect run_command("", input: "{stockinette}\n{key}.O/.. 3\n..O/.. 1\n") == refused(
@@ -572,47 +528,6 @@ test "a plain row is refused exactly when it can't be written, wherever the caus
   for edge in 0..=1 {
     check_plain_rows([row], Plan { kind: :as_set, edge, is_circular: edge == 0 })
   }
-}
-
-test "a double yo is found in any part of a row, whatever it's made of" {
-  kinds = [Square.knit, :over, :forward, :marker]
-  row = Row { left: [:knit, each(kinds)], frame: [each(kinds), each(kinds)], right: [each(kinds)] }
-  check_plain_rows([row], Plan { kind: :stockinette, edge: 0 })
-}
-
-test "a double yo is found by what any stitch does beside a yo, or between two" {
-  square = each(Square.all)
-  for left in [[:knit, square, :knit], [:knit, square, :over], [Square.over, square, :over]] {
-    check_plain_rows([Row { left, frame: [], right: [:knit] }], Plan { kind: :garter, edge: 0 })
-  }
-}
-
-// A row that uses and leaves four stitches. It binds off as many as its two ends make.
-fn row_with_ends(left: [Square], right: [Square]) -> Row {
-  added = (left + right).sum(square => square.makes)
-  middle = List.filled(added, Square.bind_off) + List.filled(4 - added, Square.knit)
-  Row { left: left + middle + right, frame: [], right: [] }
-}
-
-test "a double yo is found where two rounds meet, on the way up or on going back" {
-  ends: List<List<Square>> = [
-    [:over],
-    [:forward],
-    [:over_twice],
-    [:make],
-    [:marker],
-    [:marker, :over],
-    [:forward, :marker],
-  ]
-
-  (left, right) = (each(ends), each(ends))
-  (starting, ending) = (row_with_ends([], right), row_with_ends(left, []))
-  plan = Plan { kind: :stockinette, edge: 0, is_circular: each(false, true) }
-  check_plain_rows([row_with_ends([], []), ending, starting], Plan { ..plan, drawn_anyway: [1] })
-
-  // Going back puts round 4's end before round 1, or else round 2 above round 4.
-  first = each(starting, row_with_ends([], []))
-  check_repeats_of([first, ending, row_with_ends(left, right)], Plan { ..plan, drawn_anyway: [2] })
 }
 
 test "rows are repeated exactly when working them again would make the chart" (

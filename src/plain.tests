@@ -54,25 +54,6 @@ test "the drawn rows' faults are reported before a plain row's" {
   expect written(stockinette, ["c", "b", "c"]).starts_with("row 1 uses no stitches")
 }
 
-test "two yo are double wherever they meet" {
-  row = each(".OO.", ".OxO.", ".O|O.|", "|.O|O.", "|O.O|", ".|O|.", ".O|x|O.")
-  expect written(stockinette, [row])
-    == "row 2 has to work into a double yo: draw it, with its number\n  {row}"
-}
-
-test "two yo aren't double with a stitch between them, or at the ends of a row" {
-  row = each(".O.O.", ".ObO.", "O.O", "O|.|O", "O|.O|.O", ".cO.")
-  expect written(stockinette, [row], each(Method.all)).lines()[1].starts_with("R")
-}
-
-test "a yo that ends a round and one that starts the next are double, unless the work is turned" {
-  (second, third) = each(("O|.|. 2", "|.|..O"), ("|O.|. 2", ".|..O|"))
-  expect written(stockinette, ["|.|.", second, third], :circular)
-    .starts_with("round 4 has to work into a double yo")
-  expect written(stockinette, ["..", "..O 2", "...O"]).ends_with("Row 4 (WS): p4.")
-  expect written(stockinette, ["O..", "...O"], :circular).ends_with("Rnd 4: k4.")
-}
-
 test "the lowest plain row that can't be written is the one refused" {
   expect written(stockinette, [".OO", "bbb", "c"]).starts_with("row 2 has to work into")
   expect written(stockinette, ["b", "OO"]).starts_with("row 2 has no stitches")

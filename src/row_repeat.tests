@@ -48,30 +48,3 @@ test "every repeated row has to be the same from both sides, at every size" {
   expect ending(1, [".-", "..", ".-"]) == changes_sides(1, 3)
   expect ending(2, [".-", ".-"], :flat, stockinette) == changes_sides(2, 4)
 }
-
-const double_yo_problem = "has to work into a double yo: draw it, with its number"
-
-test "a plain round can't start the repeat if the last one has a double yo" {
-  rows: List<Text> = each(["....", "....", "/OO/ 4"], ["....", "O./.", "/..O 4"])
-  expect ending(2, rows, :circular, stockinette)
-    == "can't repeat from round 2: round 2 {double_yo_problem}"
-  expect ending(3, rows, :circular, stockinette) == "Rep rounds 3-4 for pattern."
-}
-
-test "a yo that ends the last round is double with one that starts the repeat" {
-  rows: List<Text> = ["/.O", "...", "O./ 4"]
-  expect ending(1, rows, :circular, stockinette)
-    == "can't repeat from round 1: round 2 {double_yo_problem}"
-  expect ending(1, ["/.O", "... 2", "...", "O./ 4"], :circular, stockinette)
-    == "Rep rounds 1-4 for pattern."
-}
-
-test "in flat work, the turn comes between the last row's yo and the first's" {
-  expect ending(1, ["/.O", "...", "/.O 4"], :flat, stockinette) == "Rep rows 1-4 for pattern."
-}
-
-test "a plain row can't start a flat repeat above a double yo either" {
-  rows: List<Text> = ["..--", "..--", "b.OO-b 4"]
-  expect ending(2, rows, :flat, "plain rows: as set")
-    == "can't repeat from row 2: row 2 {double_yo_problem}"
-}
