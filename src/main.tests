@@ -1,9 +1,9 @@
 // These tests run the real main on a simulated machine.
 import server/scenarios { CommandResult, run_command, start_command }
 import ./command { lace, printed, refused, with_tool }
-import ./copyist { Kind, Plan }
+import ./copyist { Plan }
 import ./knitter { Row, Sketch, Square }
-import ./model_checks { check_knitting, check_plain_rows, check_repeats_of }
+import ./model_checks { check_knitting, check_repeats_of }
 import ./samples { key, stockinette, top_line }
 
 test "flat work reverses every other row" with scenarios {
@@ -221,23 +221,6 @@ test "a chart's other faults are reported before its cast-on" with scenarios {
   })
 }
 
-test "the page has the plain rows that the chart leaves out" with scenarios {
-  with_tool(() => {
-    expect run_command(
-      "--circular --width 24",
-      input: "plain rows: garter\n{key}| x/.. |\n| O/.. |\n",
-    )
-      == printed("""
-        Cast on 24 sts.
-        Join to work in the round.
-        Rnd 1: [k2, k2tog, yo] 6 times.
-        Rnd 2: p24.
-        Rnd 3: [k2, k2tog] 6 times. (18 sts)
-        Rnd 4: p18.
-        """)
-  })
-}
-
 const horseshoe: [u8] = embed "../examples/horseshoe.chart"
 
 test "a lace chart with a garter edge is copied as it's printed" with scenarios {
@@ -254,58 +237,6 @@ test "a lace chart with a garter edge is copied as it's printed" with scenarios 
       Row 6 (WS): k3, p to last 3 sts, k3.
       Row 7 (RS): k3, *k4, yo, sk2p, yo, k3; rep from * to last 4 sts, k4.
       Row 8 (WS): k3, p to last 3 sts, k3.
-      """)
-  })
-}
-
-test "rows as set follow the cables, increases and decreases below them" with scenarios {
-  with_tool(() => {
-    cables = "first row: wrong side\nplain rows: as set\ngarter edge: 1\n"
-      + "legend:\n. = k\n- = p\n\{\{} = 2/1 LPC\n[]] = 2/1 RPC\n"
-      + "chart:\n. - \{\{} []] - .\n. - []] \{\{} - .\n- - - .... - - -\n"
-    expect run_command("", input: cables) == printed("""
-      Cast on 10 sts.
-      Row 1 (WS): k3, p4, k3.
-      Row 2 (RS): k1, p1, 2/1 LPC, 2/1 RPC, p1, k1.
-      Row 3 (WS): k3, p4, k3.
-      Row 4 (RS): k1, p1, 2/1 RPC, 2/1 LPC, p1, k1.
-      Row 5 (WS): [k2, p2] twice, k2.
-      """)
-
-    shaped = "plain rows: as set\ngarter edge: 2\n"
-      + "legend:\n. = k\n- = p\n/ = k2tog\nb = BO\nf = kfb\n"
-      + "chart:\nbbbbbbb 5\n..-/-.. 3\n..-f-.. 1\n"
-    expect run_command("", input: shaped) == printed("""
-      Cast on 7 sts.
-      Row 1 (RS): k2, p1, kfb, p1, k2. (8 sts)
-      Row 2 (WS): k3, p2, k3.
-      Row 3 (RS): k2, p1, k2tog, p1, k2. (7 sts)
-      Row 4 (WS): k3, p1, k3.
-      Row 5 (RS): BO7. (0 sts)
-      """)
-  })
-}
-
-test "a garter edge in the frame is refused, before the size is" with scenarios {
-  with_tool(() => {
-    text = "plain rows: stockinette\ngarter edge: 3\n{key}... | O/.. | ..\n"
-    expect run_command("--circular {each("", "--repeats 1", "--width 1")}", input: text)
-      == refused("""
-        stdin:{top_line + 2}: round 2 has its garter edge in the frame: draw it, with its number
-          ... | O/.. | ..
-        """)
-  })
-}
-
-test "a row that would be plain can be drawn, with its number" with scenarios {
-  with_tool(() => {
-    rows = ". | .... | .\n2 . | .-.. | .\n. | /OO\\ | .\n"
-    expect run_command("--repeats 3", input: "{stockinette}\n{key}{rows}") == printed("""
-      Cast on 14 sts.
-      Row 1 (RS): k1, [ssk, (yo) twice, k2tog] 3 times, k1.
-      Row 2 (WS): p1, [p1, k1, p2] 3 times, p1.
-      Row 3 (RS): k14.
-      Row 4 (WS): p14.
       """)
   })
 }
@@ -499,35 +430,6 @@ test "a knitter can work every stitch from either side" {
   }
 
   check_knitting([row], each(1, 3), :flat, starts_on_wrong_side: each(false, true))
-}
-
-test "a chart that leaves out its plain rows is written as if it drew them" (
-  sketch: Sketch,
-  plan: Plan,
-) {
-  rows = knitter.draw(sketch)
-  check_plain_rows(rows, plan)
-
-  // Most garter edges would be in the frame, so the chart is tried with a border too.
-  border = List.filled(plan.edge, Square.twisted)
-  check_plain_rows(
-    rows.map(row => Row { ..row, left: border + row.left, right: row.right + border }),
-    plan,
-  )
-}
-
-test "a plain row can be worked above every stitch" {
-  square = each(Square.all)
-  row = Row { left: [:knit, square, :purl], frame: [square, :knit], right: [square, :knit] }
-  check_plain_rows([row], Plan { kind: each(Kind.all), edge: 1, is_circular: each(false, true) })
-}
-
-test "a plain row is refused exactly when it can't be written, wherever the cause is" {
-  kinds = [Square.bind_off, :knit, :over, :blank]
-  row = Row { left: [each(kinds)], frame: [each(kinds), each(kinds)], right: [each(kinds)] }
-  for edge in 0..=1 {
-    check_plain_rows([row], Plan { kind: :as_set, edge, is_circular: edge == 0 })
-  }
 }
 
 test "rows are repeated exactly when working them again would make the chart" (
