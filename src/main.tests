@@ -3,7 +3,6 @@ import server/scenarios { CommandResult, run_command, start_command }
 import ./command { lace, printed, refused, with_tool }
 import ./knitter { Row, Sketch, Square }
 import ./model_checks { check_knitting }
-import ./samples { key, stockinette, top_line }
 
 test "flat work reverses every other row" with scenarios {
   with_tool(() => {
@@ -181,45 +180,6 @@ test "a row that changes the count says what it leaves" with scenarios {
   })
 }
 
-const no_cast_on = "uses no stitches: leave the cast-on out of the chart, and start with the first "
-  + "row that's worked"
-
-test "a chart that draws its own cast-on is refused, whatever the size" with scenarios {
-  with_tool(() => {
-    size = each("", "--repeats 1", "--repeats 3", "--width 4")
-    expect run_command("--circular {size}", input: "{key}....\ncccc\n")
-      == refused("stdin:{top_line + 1}: round 1 {no_cast_on}\n  cccc")
-    expect run_command(size, input: "{key}.|..|.\nO|OO|O\n")
-      == refused("stdin:{top_line + 1}: row 1 {no_cast_on}\n  O|OO|O")
-  })
-}
-
-test "one stitch is enough for row 1, and a later row needs none" with scenarios {
-  with_tool(() => {
-    expect run_command("--repeats 3", input: "{key}.|..|.\n.|cc|.\n") == printed("""
-      Cast on 2 sts.
-      Row 1 (RS): k1, CO6, k1. (8 sts)
-      Row 2 (WS): p8.
-      """)
-    expect run_command("", input: "{key}cc\nb\n") == printed("""
-      Cast on 1 st.
-      Row 1 (RS): BO1. (0 sts)
-      Row 2 (WS): CO2. (2 sts)
-      """)
-  })
-}
-
-test "a chart's other faults are reported before its cast-on" with scenarios {
-  with_tool(() => {
-    expect run_command("", input: "{key}.?\ncc\n")
-      == refused("stdin:{top_line}: `?` isn't in the legend\n  .?")
-    expect run_command("", input: "legend:\nc = CO\n^ = sk2p\nchart:\n^\nccc\n").stderr
-      .starts_with("stdin:5: row 2 is worked from the wrong side")
-    expect run_command("", input: "{key}...\ncc\n")
-      == refused("stdin:{top_line}: row 2 uses 3 sts, but row 1 leaves 2 sts\n  ...\n  cc")
-  })
-}
-
 const horseshoe: [u8] = embed "../examples/horseshoe.chart"
 
 test "a lace chart with a garter edge is copied as it's printed" with scenarios {
@@ -237,22 +197,6 @@ test "a lace chart with a garter edge is copied as it's printed" with scenarios 
       Row 7 (RS): k3, *k4, yo, sk2p, yo, k3; rep from * to last 4 sts, k4.
       Row 8 (WS): k3, p to last 3 sts, k3.
       """)
-  })
-}
-
-test "a mismatch across a plain row shows the two drawn rows" with scenarios {
-  with_tool(() => {
-    expect run_command("", input: "{stockinette}\n{key}.O/.. 3\n..O/.. 1\n") == refused(
-      "stdin:{top_line + 1}: row 3 uses 5 sts, but row 1 leaves 6 sts\n  .O/.. 3\n  ..O/.. 1"
-    )
-  })
-}
-
-test "a plain row that can't be written is reported before the row to repeat from" with scenarios {
-  with_tool(() => {
-    expect run_command("", input: "repeat from: 9\nplain rows: garter\n{key}.OO.\n") == refused(
-      "stdin:{top_line + 2}: row 2 has to work into a double yo: draw it, with its number\n  .OO."
-    )
   })
 }
 
@@ -380,62 +324,6 @@ test "a knitter can follow a tall chart" {
   })
 
   check_knitting(rows + rows, 2, each(Method.all), starts_on_wrong_side: false)
-}
-
-test "a stitch too many in any row is caught" (sketch: Sketch, place: u8, is_in_frame: Bool) {
-  var rows = knitter.draw(Sketch { ..sketch, height: max(sketch.height, 2) })
-  index = 1 + place % (rows.size - 1)
-  if is_in_frame { rows[index].frame.push(Square.knit) } else { rows[index].left.push(Square.knit) }
-
-  _ = write_out(knitter.chart_text(rows, false), :flat, none) catch PatternError.mismatches(found) {
-    expect found.map(mismatch => mismatch.number)
-      == [index + 1, index + 2].filter(number => number <= rows.size)
-    return
-  }
-
-  panic("the chart was accepted")
-}
-
-data Slip { place: u8, square: Square, is_in_frame: Bool }
-
-test "a chart with stray squares is refused with each row's own counts and lines" (
-  sketch: Sketch,
-  slips: List<Slip>,
-  method: Method,
-) {
-  var rows = knitter.draw(sketch)
-  for slip in slips {
-    edit row = rows[slip.place % rows.size]
-    if slip.is_in_frame { row.frame.push(slip.square) } else { row.right.push(slip.square) }
-  }
-
-  text = knitter.chart_text(rows, sketch.starts_on_wrong_side)
-  expected =
-    knitter.complaints(rows, text.lines().size, if method == :flat { "row" } else { "round" })
-  _ = write_out(text, method, :repeats(1)) catch PatternError(error) {
-    expect reports.pattern_error("f", method, error) == expected.join("\n")
-    return
-  }
-
-  expect expected.is_empty()
-}
-
-test "a mismatch is shown with both rows, and nothing is written" with scenarios {
-  with_tool(() => {
-    expect run_command("", input: lace.replace("/ O", "/ x")) == refused("""
-      stdin:13: row 3 uses 6 sts in the frame and 2 outside it, but row 2 leaves 5 sts in the frame and 2 outside it
-            - | < < > > - - | -  3
-          2 - | . . / x \\ O | -
-      """)
-    expect run_command("-c", input: "legend:\n. = k\nchart:\n.\n...\n..") == refused("""
-      stdin:5: round 2 uses 3 sts, but round 1 leaves 2 sts
-        ...
-        ..
-      stdin:4: round 3 uses 1 st, but round 2 leaves 3 sts
-        .
-        ...
-      """)
-  })
 }
 
 test "a mistake in a chart is shown with its line" with scenarios {

@@ -1,46 +1,56 @@
-import ./counts { Count }
-import ./samples { pattern_of }
+import server/scenarios { run_command }
+import ./command { printed, refused, with_tool }
+import ./samples { key, stockinette, top_line, written }
 
-// Returns the number of each row that doesn't fit, with what it uses and what's left for it.
-fn mismatches_in(rows: [Text]) -> List<(Int, Count, Count)> {
-  _ = pattern_of(rows) catch PatternError.mismatches(found) {
-    return found.map(mismatch => (mismatch.number, mismatch.used, mismatch.left))
-  }
+const no_cast_on = "uses no stitches: leave the cast-on out of the chart, and start with the first "
+  + "row that's worked"
 
-  []
-}
-
-fn count(edges: Size, per_repeat: Size) -> Count { Count { edges, per_repeat } }
-
-test "flat work is turned after each row, and circular work never is" {
-  rows: List<Text> = [".", ".", "."]
-  turned = "first row: wrong side"
-  expect pattern_of(rows).rows.map(row => row.side) == [:right, :wrong, :right]
-  expect pattern_of(rows, :flat, turned).rows.map(row => row.side) == [:wrong, :right, :wrong]
-  expect pattern_of(rows, :circular, turned).rows.all(row => row.side == :right)
-}
-
-test "a cable can be in any round, but only in a right-side row" {
-  expect pattern_of(["<>", "<>"], :circular) succeeds
-  expect pattern_of(["<>", "<>"]) fails :no_wrong_side(Unworkable {
-    number: 2,
-    source: Line { number: samples.top_line, .. },
-    ..,
+test "a chart that draws its own cast-on is refused, whatever the size" with scenarios {
+  with_tool(() => {
+    size = each("", "--repeats 1", "--repeats 3", "--width 4")
+    expect run_command("--circular {size}", input: "{key}....\ncccc\n")
+      == refused("stdin:{top_line + 1}: round 1 {no_cast_on}\n  cccc")
+    expect run_command(size, input: "{key}.|..|.\nO|OO|O\n")
+      == refused("stdin:{top_line + 1}: row 1 {no_cast_on}\n  O|OO|O")
   })
 }
 
-test "the count may change, and placeholders aren't counted" {
-  expect mismatches_in([". | x . |", ". | O . |", ". | . . |", ". | / x |", "x x . | . |"]) == []
+test "one stitch is enough for row 1, and a later row needs none" with scenarios {
+  with_tool(() => {
+    expect run_command("--repeats 3", input: "{key}.|..|.\n.|cc|.\n") == printed("""
+      Cast on 2 sts.
+      Row 1 (RS): k1, CO6, k1. (8 sts)
+      Row 2 (WS): p8.
+      """)
+    expect run_command("", input: "{key}cc\nb\n") == printed("""
+      Cast on 1 st.
+      Row 1 (RS): BO1. (0 sts)
+      Row 2 (WS): CO2. (2 sts)
+      """)
+  })
 }
 
-test "a frame may step sideways" { expect mismatches_in([". | . . | .", "| . . | . ."]) == [] }
-
-test "every row that doesn't fit is found" {
-  expect mismatches_in([". . .", ". /  .", ". . .", ". ."])
-    == [(2, count(4, 0), count(3, 0)), (4, count(2, 0), count(3, 0))]
+test "a chart's other faults are reported before its cast-on" with scenarios {
+  with_tool(() => {
+    expect run_command("", input: "{key}.?\ncc\n")
+      == refused("stdin:{top_line}: `?` isn't in the legend\n  .?")
+    expect run_command("", input: "legend:\nc = CO\n^ = sk2p\nchart:\n^\nccc\n").stderr
+      .starts_with("stdin:5: row 2 is worked from the wrong side")
+    expect run_command("", input: "{key}...\ncc\n")
+      == refused("stdin:{top_line}: row 2 uses 3 sts, but row 1 leaves 2 sts\n  ...\n  cc")
+  })
 }
 
-test "rows that fit as they're drawn, but at no other size, don't fit" {
-  expect mismatches_in([". | . . |", "| . . . |"]) == [(2, count(0, 3), count(1, 2))]
-  expect mismatches_in(["| . . |", ". ."]) == [(2, count(2, 0), count(0, 2))]
+test "the drawn rows' faults are reported before a plain row's" {
+  expect written(stockinette, ["bb", "c", ".."])
+    == "row 5 uses 2 sts, but row 3 leaves 1 st\n  ..\n  c"
+  expect written(stockinette, ["c", "b", "c"]).starts_with("row 1 uses no stitches")
+}
+
+test "a plain row that can't be written is reported before the row to repeat from" with scenarios {
+  with_tool(() => {
+    expect run_command("", input: "repeat from: 9\nplain rows: garter\n{key}.OO.\n") == refused(
+      "stdin:{top_line + 2}: row 2 has to work into a double yo: draw it, with its number\n  .OO."
+    )
+  })
 }

@@ -53,12 +53,6 @@ test "a plain row is the standard k or p, whatever the legend has" {
   expect pattern.follow(charted, :flat).rows[1].worked.before.map(stitch => stitch.name) == ["p"]
 }
 
-test "the drawn rows' faults are reported before a plain row's" {
-  expect written(stockinette, ["bb", "c", ".."])
-    == "row 5 uses 2 sts, but row 3 leaves 1 st\n  ..\n  c"
-  expect written(stockinette, ["c", "b", "c"]).starts_with("row 1 uses no stitches")
-}
-
 test "the lowest plain row that can't be written is the one refused" {
   expect written(stockinette, [".OO", "bbb", "c"]).starts_with("row 2 has to work into")
   expect written(stockinette, ["b", "OO"]).starts_with("row 2 has no stitches")
