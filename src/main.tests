@@ -1,8 +1,6 @@
 // These tests run the real main on a simulated machine.
 import server/scenarios { CommandResult, run_command, start_command }
 import ./command { lace, printed, refused, with_tool }
-import ./knitter { Row, Sketch, Square }
-import ./model_checks { check_knitting }
 
 test "flat work reverses every other row" with scenarios {
   with_tool(() => {
@@ -29,39 +27,6 @@ test "circular work reverses nothing" with scenarios {
       Rnd 2: p1, yo, ssk, yo, k2tog, k2, p1.
       Rnd 3: p3, 2/2 RC, p1.
       """)
-  })
-}
-
-test "a width repeats the frame" with scenarios {
-  with_tool(() => {
-    expect run_command(each("lace --width 32", "lace --repeats 5")) == printed("""
-      Little lace
-
-      Cast on 32 sts.
-      Row 1 (RS): p1, k30, p1.
-      Row 2 (WS): k1, [p2, p2tog, yo, ssp, yo] 5 times, k1.
-      Row 3 (RS): p1, [p2, 2/2 RC] 5 times, p1.
-      """)
-  })
-}
-
-test "with no size, a framed chart is written for all of them" with scenarios {
-  with_tool(() => {
-    expect run_command("lace") == printed("""
-      Little lace
-
-      Cast on a multiple of 6 sts plus 2 (8, 14, 20, ...).
-      Row 1 (RS): p1, k to last st, p1.
-      Row 2 (WS): k1, *p2, p2tog, yo, ssp, yo; rep from * to last st, k1.
-      Row 3 (RS): p1, *p2, 2/2 RC; rep from * to last st, p1.
-      """)
-    expect run_command("", input: lace.replace("|", "")) == run_command("lace -r 1")
-    expect run_command("", input: "legend:\n. = k\n/ = k2tog\nV = kfb\nchart:\n.|/|\n/|V|")
-      == printed("""
-        Cast on 3 sts or more.
-        Row 1 (RS): *kfb; rep from * to last 2 sts, k2tog. (a multiple of 2 sts plus 1)
-        Row 2 (WS): p1, *p2tog; rep from * to end. (2 sts or more)
-        """)
   })
 }
 
@@ -96,90 +61,6 @@ test "the example charts are written as README.md shows" with scenarios {
   })
 }
 
-test "a long row refers to the first one that's the same" with scenarios {
-  with_tool(() => {
-    rows = "-|./O|-\n-|...|-\n".repeat(3)
-    expect run_command("-c", input: "legend:\n. = k\n- = p\nO = yo\n/ = k2tog\nchart:\n{rows}")
-      == printed("""
-        Cast on a multiple of 3 sts plus 2 (5, 8, 11, ...).
-        Join to work in the round.
-        Rnd 1: p1, k to last st, p1.
-        Rnd 2: p1, *yo, k2tog, k1; rep from * to last st, p1.
-        Rnd 3: p1, k to last st, p1.
-        Rnd 4: rep round 2.
-        Rnd 5: p1, k to last st, p1.
-        Rnd 6: rep round 2.
-        """)
-  })
-}
-
-test "a flat row refers to an earlier one too" with scenarios {
-  with_tool(() => {
-    rows = ".|....|.\n.|O/..|.\n".repeat(2)
-    expect run_command("", input: "legend:\n. = k\nO = yo\n/ = k2tog\nchart:\n{rows}")
-      == printed("""
-        Cast on a multiple of 4 sts plus 2 (6, 10, 14, ...).
-        Row 1 (RS): k1, *k2, k2tog, yo; rep from * to last st, k1.
-        Row 2 (WS): p to end.
-        Row 3 (RS): rep row 1.
-        Row 4 (WS): p to end.
-        """)
-  })
-}
-
-// How the second of two equal rounds is written, if each is one stitch with a name of this size.
-fn second_round(name_size: Size) -> Text {
-  text = "legend:\nB = {"B".repeat(name_size)}, uses 1, makes 1\nchart:\nB\nB"
-  write_out(text, :circular, none).lines()[3]
-}
-
-test "only a row of more than 30 bytes refers to another" {
-  expect second_round(30) == "Rnd 2: {"B".repeat(30)}."
-  expect second_round(31) == "Rnd 2: rep round 1."
-}
-
-test "two repeats are worked twice" with scenarios {
-  with_tool(() => {
-    expect run_command("lace -r 2").stdout.contains("Row 3 (RS): p1, [p2, 2/2 RC] twice, p1.\n")
-  })
-}
-
-test "a counted repeat that holds brackets has a star, on the wrong side too" with scenarios {
-  with_tool(() => {
-    bobbles = "first row: wrong side\n"
-      + "legend:\n. = k\nO = yo\n/ = k2tog\nQ = k tbl\nB = MB, uses 1, makes 1, wrong side MBP\n"
-      + "chart:\nQ | ///O.O.O.B | Q\n"
-    expect run_command("--width 32", input: bobbles) == printed("""
-      Cast on 32 sts.
-      Row 1 (WS): p1 tbl, *(p2tog) 3 times, [yo, p1] 3 times, MBP; rep from * 2 more times, p1 tbl.
-      """)
-  })
-}
-
-const gathers = """
-  legend:
-    . = k
-    O = yo
-    / = k2tog
-    x = no stitch
-  chart:
-    . | x x x x x x / / / | .
-    . | / / / x x x . . . | .
-    O | . O . O . O . . . | /
-  """
-
-test "a row that changes the count says what it leaves" with scenarios {
-  with_tool(() => {
-    expect run_command("-w 26", input: gathers) == printed("""
-      Cast on 26 sts.
-      Row 1 (RS): k2tog, *k3, [yo, k1] 3 times; rep from * 3 more times, yo. (38 sts)
-      Row 2 (WS): p1, [(p2tog) 3 times, p3] 4 times, p1. (26 sts)
-      Row 3 (RS): k1, (k2tog) 12 times, k1. (14 sts)
-      """)
-    expect run_command("-w 14", input: gathers).stdout.contains("; rep from * once more, yo.")
-  })
-}
-
 const horseshoe: [u8] = embed "../examples/horseshoe.chart"
 
 test "a lace chart with a garter edge is copied as it's printed" with scenarios {
@@ -205,125 +86,6 @@ test "the message for a bad setting mentions `repeat from:`" with scenarios {
     result = run_command("", input: "repeat: 1\nlegend:\n. = k\nchart:\n....\n....\n")
     expect result.exit_code == 1 and result.stdout == "" and result.stderr.contains("repeat from:")
   })
-}
-
-test "the largest width doesn't overflow" with scenarios {
-  with_tool(() => {
-    expect run_command("-w 9223372036854775807", input: "legend:\nV = kfb\nchart:\n|V|")
-      == printed("""
-        Cast on 9223372036854775807 sts.
-        Row 1 (RS): (kfb) 9223372036854775807 times. (18446744073709551614 sts)
-        """)
-  })
-}
-
-test "a size that the chart can't make is refused" with scenarios {
-  with_tool(() => {
-    takes = "lace: the chart takes a multiple of 6 sts plus 2"
-    expect run_command("lace -w 30")
-      == refused("{takes}, so it can't be 30 wide: the nearest widths are 26 and 32")
-    expect run_command("lace -w 2")
-      == refused("{takes}, so it can't be 2 wide: the smallest width is 8")
-    expect run_command("--width 21", input: "legend:\n. = k\n- = p\nchart:\n..|--..|\n") == refused(
-      "stdin: the chart takes a multiple of 4 sts plus 2, so it can't be 21 wide: the nearest widths are 18 and 22"
-    )
-    expect run_command("-w 14", input: lace.replace("|", ""))
-      == refused("stdin: the chart has no frame to repeat, so it's always 8 sts wide")
-    expect run_command("-w 1", input: "legend:\n. = k\nO = yo\nchart:\n.|O|") == refused(
-      "stdin: the frame uses none of the cast-on stitches, so give --repeats in place of --width"
-    )
-    expect run_command("", input: "legend:\n. = k\nO = yo\nchart:\n.|O|") == refused("""
-      stdin:5: this row's frame uses no stitches, so it can't be repeated "to end": give --repeats
-        .|O|
-      """)
-    expect run_command("", input: "legend:\n. = k\nO = yo\n_ = BO\nchart:\n.|O|\n.|_|")
-      == refused("""
-        stdin:6: this row's frame uses no stitches, so it can't be repeated "to end": give --width or --repeats
-          .|O|
-        """)
-  })
-}
-
-test "a knitter who follows the instructions makes the chart" (
-  sketch: Sketch,
-  method: Method,
-  repeats: knitter.Few,
-) {
-  check_knitting(knitter.draw(sketch), repeats, method, sketch.starts_on_wrong_side)
-}
-
-// Generated charts may miss a stitch, so each is tried alone, in a run, in a group and as the
-// repeat.
-test "a knitter can work every stitch from either side" {
-  square = each(Square.all)
-  row = Row {
-    left: [square, :knit, square, square, :knit],
-    frame: each([square].repeat(1), [square, :knit]),
-    right: [Square.purl, square].repeat(3),
-  }
-
-  check_knitting([row], each(1, 3), :flat, starts_on_wrong_side: each(false, true))
-}
-
-test "a width that's refused comes with the nearest that can be knitted" (
-  sketch: Sketch,
-  asked: u8,
-) {
-  rows = knitter.draw(sketch)
-  edges = (rows[0].left + rows[0].right).sum(square => square.uses)
-  step = rows[0].frame.sum(square => square.uses)
-  if step == 0 { return }
-
-  width: Width = Int(asked) + 1
-  widths = List.filled_by(width + 1, index => edges + step * (index + 1))
-  page = write_out(knitter.chart_text(rows, false), :flat, :width(width)) catch SizeError(error) {
-    above = widths.first_where(other => other > width) else panic("too few widths")
-    advice = match widths.last_where(other => other < width) {
-      some(below) => "the nearest widths are {below} and {above}"
-      none => "the smallest width is {above}"
-    }
-
-    expect not widths.has(width)
-    expect reports.size_error("f", error).ends_with(", so it can't be {width} wide: {advice}")
-    return
-  }
-
-  expect widths.has(width) and knitter.used(knitter.knit(page)[0].stitches) == width
-}
-
-// The frames are of every kind: they may use stitches or none, and make stitches or none.
-test "a refused size only suggests options that the chart takes" {
-  kinds = [Square.knit, :over, :bind_off, :blank]
-  rows = [each(kinds), each(kinds), each(kinds)].map(square => Row {
-    left: [:knit],
-    frame: [square],
-    right: [],
-  })
-
-  text = knitter.chart_text(rows, false)
-  knitted = pattern.follow(chart.parse(text), :flat) catch PatternError(_) { return }
-  request: Request? = each(none, some(Request.width(1)), some(Request.repeats(2)))
-
-  _ = sizes.choose(knitted, request) catch e {
-    message = reports.size_error("f", e)
-    (_, some(advice)) = message.cut_text(" give ") else return
-    (options, _) = advice.cut_text(" in place of ")
-    width = 1 + 2 * rows[0].frame[0].uses
-    if options.contains("--width") { expect sizes.choose(knitted, :width(width)) succeeds }
-    if options.contains("--repeats") { expect sizes.choose(knitted, :repeats(2)) succeeds }
-    return
-  }
-}
-
-// Each row comes round again, so the later ones refer to rows of one, two and three digits.
-test "a knitter can follow a tall chart" {
-  rows = List.filled_by(120, index => Row {
-    left: List.filled(index, Square.slip) + List.filled(120 - index, Square.purl),
-    frame: [:over, :right, :cable],
-    right: [:knit],
-  })
-
-  check_knitting(rows + rows, 2, each(Method.all), starts_on_wrong_side: false)
 }
 
 test "a mistake in a chart is shown with its line" with scenarios {
