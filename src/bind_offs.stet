@@ -94,15 +94,9 @@ proof fn going_on_shows_in_two_repeats(row: WorkedRow, repeats: Times) {
   claim if goes_on(row.in_full(repeats)) { goes_on(row.in_full(2)) }
 
   goes_on_when_repeated(row.repeat, repeats)
-  goes_on_when_joined(row.before + row.repeat.repeat(repeats), row.after)
 
   // Two repeats have the same parts, and the same pairs of them.
   goes_on_when_repeated(row.repeat, 2)
-}
-
-proof fn goes_on_when_joined(first: [Stitch], second: [Stitch]) {
-  claim goes_on(first + second)
-    == (goes_on(first) or goes_on(second) or goes_on_across(first, second))
 }
 
 proof fn goes_on_when_repeated(frame: [Stitch], times: Int) {
