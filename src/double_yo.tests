@@ -9,8 +9,7 @@ const problem = "has to work into a double yo: draw it, with its number"
 
 test "two yo are double wherever they meet" {
   row = each(".OO.", ".OxO.", ".O|O.|", "|.O|O.", "|O.O|", ".|O|.", ".O|x|O.")
-  expect written(stockinette, [row])
-    == "row 2 has to work into a double yo: draw it, with its number\n  {row}"
+  expect written(stockinette, [row]) == "row 2 {problem}\n  {row}"
 }
 
 test "two yo aren't double with a stitch between them, or at the ends of a row" {
@@ -52,7 +51,7 @@ test "a double yo is refused below a plain row, even if this size has none" with
   with_tool(() => {
     size = each("--repeats 1", "", "--width 8")
     expect run_command(size, input: "{stockinette}\n{key}. | O / . \\ O | .\n") == refused("""
-      stdin:{top_line + 1}: row 2 has to work into a double yo: draw it, with its number
+      stdin:{top_line + 1}: row 2 {problem}
         . | O / . \\ O | .
       """)
   })
@@ -75,7 +74,7 @@ test "markers don't part the last round's yo from the one that starts the repeat
       input: "repeat from: 1\n{stockinette}\n{key}mO./ 4\n... 3\n/.Wm 1\n",
     )
       == refused("""
-        stdin:1: can't repeat from round 1: round 2 has to work into a double yo: draw it, with its number
+        stdin:1: can't repeat from round 1: round 2 {problem}
           repeat from: 1
         """)
   })
@@ -123,11 +122,11 @@ test "a double yo is found where two rounds meet, on the way up or on going back
   ]
 
   (left, right) = (each(ends), each(ends))
-  (starting, ending) = (row_with_ends([], right), row_with_ends(left, []))
+  (opening, closing) = (row_with_ends([], right), row_with_ends(left, []))
   plan = Plan { kind: :stockinette, edge: 0, is_circular: each(false, true) }
-  check_plain_rows([row_with_ends([], []), ending, starting], Plan { ..plan, drawn_anyway: [1] })
+  check_plain_rows([row_with_ends([], []), closing, opening], Plan { ..plan, drawn_anyway: [1] })
 
   // Going back puts round 4's end before round 1, or else round 2 above round 4.
-  first = each(starting, row_with_ends([], []))
-  check_repeats_of([first, ending, row_with_ends(left, right)], Plan { ..plan, drawn_anyway: [2] })
+  first = each(opening, row_with_ends([], []))
+  check_repeats_of([first, closing, row_with_ends(left, right)], Plan { ..plan, drawn_anyway: [2] })
 }
